@@ -1,0 +1,1 @@
+// Values promised pensions, for a program in C.
