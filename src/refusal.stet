@@ -1,0 +1,23 @@
+// Why assumptions or a member can't be used.
+
+pub table Reason | words: Str {
+  bad_ages       | "has ages that are impossible or in the wrong order"
+  missing_age    | "has no entry"
+  repeated_age   | "has more than one entry"
+  negative       | "is negative"
+}
+
+pub data Refusal {
+  reason: Reason,
+  // The part of the input that's at fault, such as `state "retired"`.
+  subject: Text,
+  // The age that it's at fault for, if there's a particular one.
+  age: Int? = none,
+}
+
+pub Refusal is Shown {
+  fn text(self) -> Text {
+    problem = "{@subject} {@reason.words}"
+    if @age is some(age) { "{problem} at age {age}" } else { problem }
+  }
+}

@@ -1,0 +1,68 @@
+// Tables of exact decimals by age.
+
+import ./refusal { Refusal }
+
+// No life table goes this far, so a greater age is a mistake. Ages also decide how much is
+// compiled.
+export const max_age = 150
+
+// A chance, a share or an interest rate. In C, 1'000'000'000'000 means one.
+pub type Rate = Decimal(12)
+
+// The whole ages from `first` to `last`, including both.
+pub data Ages { first: Int, last: Int }
+
+// A table is a list of rows, in any order. A row gives the same rate for each of its ages.
+pub data Row { ages: Ages, rate: Rate }
+
+pub fn Ages.has(self, age: Int) -> Bool { @first <= age <= @last }
+
+pub fn Ages.check(self, subject: Str) fails Refusal {
+  claim succeeds == (0 <= @first <= @last <= max_age)
+
+  if not 0 <= @first <= @last <= max_age { fail Refusal { reason: :bad_ages, subject } }
+}
+
+// Whether exactly one row gives each of these ages.
+pub spec fn is_complete(rows: [Row], ages: Ages) -> Bool {
+  every age in ages.first..=ages.last {
+    rows.count(row => row.ages.first <= age <= row.ages.last) == 1
+  }
+}
+
+// Refuses a table that leaves out a needed age, repeats any age or has a negative rate. It may have
+// more ages than are needed, so that several states can share one life table.
+pub fn check_table(rows: [Row], needed: Ages, subject: Str) fails Refusal {
+  claim if succeeds { is_complete(rows, needed) }
+  claim if succeeds {
+    every row in rows { 0 <= row.ages.first <= row.ages.last <= max_age }
+  }
+
+  claim if succeeds {
+    every row in rows { row.rate >= 0 }
+  }
+
+  needed.check(subject)
+  for row in rows {
+    row.ages.check(subject)
+    if row.rate < 0 {
+      fail Refusal { reason: :negative, subject, age: row.ages.first }
+    }
+  }
+
+  for age in 0..=max_age {
+    entries = rows.count(row => row.ages.has(age))
+    if entries > 1 { fail Refusal { reason: :repeated_age, subject, age } }
+    if entries == 0 and needed.has(age) { fail Refusal { reason: :missing_age, subject, age } }
+  }
+}
+
+// Returns none for an age that the table doesn't have.
+pub fn rate_at(rows: [Row], age: Int) -> Rate? {
+  claim (result is none) == not rows.any(row => row.ages.first <= age <= row.ages.last)
+  claim if result is some(rate) {
+    rows.any(row => row.ages.first <= age <= row.ages.last and row.rate == rate)
+  }
+
+  rows.first_where(row => row.ages.has(age))?.rate
+}
