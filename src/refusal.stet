@@ -5,6 +5,11 @@ pub table Reason | words: Str {
   missing_age    | "has no entry"
   repeated_age   | "has more than one entry"
   negative       | "is negative"
+  unknown_name   | "isn't declared"
+  repeated_name  | "is declared more than once"
+  same_state     | "leads back to the state that it leaves"
+  over_one       | "has chances of leaving that add up to more than one"
+  open_ended     | "has people left in it, and no next state, when it ends"
 }
 
 pub data Refusal {

@@ -1,0 +1,18 @@
+// The names that actuaries give to the parts of their assumptions.
+
+import ./refusal { Refusal }
+
+// Words a named thing for a refusal, as in `state "retired"`.
+pub fn label(kind: Str, name: Str) -> Text { "{kind} \"{name}\"" }
+
+pub fn check_distinct(names: [Text], kind: Str) fails Refusal {
+  claim succeeds == every later in 0..names.size {
+    every earlier in 0..later { names[earlier] != names[later] }
+  }
+
+  for at, name in names {
+    if names[..at].has(name) {
+      fail Refusal { reason: :repeated_name, subject: label(kind, name) }
+    }
+  }
+}

@@ -1,0 +1,198 @@
+// The states that a person can be in, and the yearly chances of moving between them.
+
+import ./names { check_distinct }
+import ./refusal { Refusal }
+import ./tables { Ages, Rate, Row, check_table, is_complete, max_age }
+
+pub data State {
+  name: Text,
+  // The ages at which someone can start a year in this state.
+  ages: Ages,
+  // Where those go who haven't left by the end of the last age, as the working retire. With none,
+  // the chances of leaving at the last age have to add up to exactly one.
+  next: Text? = none,
+}
+
+// One cause of leaving a state. Whoever makes no move in a year stays where they are.
+pub data Move {
+  from: Text,
+  // With none, the promise ends and nothing more is paid.
+  to: Text?,
+  // The chance of making this move during a year, by the age at its start. It needs every age of
+  // `from`.
+  chances: List<Row>,
+}
+
+pub data Transitions { states: List<State>, moves: List<Move> }
+
+// The exact sum of every chance that's given for leaving a state at an age, in a Rate's units.
+pub spec fn Transitions.sum_of_chances(self, name: Str, age: Int) -> Int {
+  @moves.sum(move => if move.from == name {
+    move.chances.sum(row => if row.ages.first <= age <= row.ages.last { row.rate.units } else { 0 })
+  } else {
+    0
+  })
+}
+
+// Whether the chances of leaving each state are possible ones, at every age.
+pub spec fn Transitions.has_possible_chances(self) -> Bool {
+  (every move in @moves {
+    every row in move.chances { row.rate >= 0 }
+  })
+    and every state in @states {
+      every age in 0..=150 { @sum_of_chances(state.name, age) <= 1_000_000_000_000 }
+    }
+}
+
+// Whether each move has exactly one chance for each age of the state that it leaves.
+pub spec fn Transitions.has_every_age(self) -> Bool {
+  every state in @states {
+    every move in @moves {
+      if move.from == state.name { is_complete(move.chances, state.ages) }
+    }
+  }
+}
+
+// Whether everyone who's in a state, and whose promise doesn't end, has a state for the next year.
+pub spec fn Transitions.loses_nobody(self) -> Bool {
+  every state in @states {
+    @has_ending(state) and every move in @moves {
+      if move.from == state.name { @lands(move, state.ages) }
+    }
+  }
+}
+
+spec fn Transitions.has_ending(self, state: State) -> Bool {
+  if state.next is some(name) {
+    @admits(name, state.ages.last + 1)
+  } else {
+    @sum_of_chances(state.name, state.ages.last) == 1_000_000_000_000
+  }
+}
+
+spec fn Transitions.lands(self, move: Move, ages: Ages) -> Bool {
+  every age in ages.first..=ages.last {
+    if move.to is some(name) and tables.rate_at(move.chances, age) is some(chance) and chance > 0 {
+      @admits(name, age + 1)
+    }
+  }
+}
+
+spec fn Transitions.admits(self, name: Str, age: Int) -> Bool {
+  @states.find_where(state => state.name == name) is some(at)
+    and @states[at].ages.first <= age <= @states[at].ages.last
+}
+
+pub fn Transitions.check(self) fails Refusal {
+  claim if succeeds {
+    @has_possible_chances() and @has_every_age() and @loses_nobody()
+  }
+
+  claim if fails Refusal { reason: :over_one, .. } { not @has_possible_chances() }
+
+  check_distinct(@states.map(state => state.name), "state")
+  prove every a, one in @states {
+    every b, other in @states {
+      if one.name == other.name { a == b }
+    }
+  }
+
+  for state in @states { state.ages.check(state.label()) }
+  for move in @moves { @check_move(move) }
+  for state in @states { @check_chances(state) }
+  for state in @states { @check_ending(state) }
+}
+
+pub fn Transitions.position(self, name: Str) -> Size fails Refusal {
+  claim succeeds == @states.any(state => state.name == name)
+  claim if succeeds { result < @states.size and @states[result].name == name }
+
+  @states.find_where(state => state.name == name)
+    else fail Refusal { reason: :unknown_name, subject: names.label("state", name) }
+}
+
+// Returns what's left of one after the chances of leaving, or none if they exceed it.
+pub fn Transitions.chance_of_staying(self, name: Str, age: Int) -> Rate? {
+  claim (result is none) == (@sum_of_chances(name, age) > 1_000_000_000_000)
+  claim if result is some(chance) {
+    chance.units + @sum_of_chances(name, age) == 1_000_000_000_000
+  }
+
+  var left = i128(Rate(1).units)
+  for move in @moves {
+    if move.from != name { continue }
+    for row in move.chances {
+      if row.ages.has(age) { left -= row.rate.units }
+    }
+  }
+
+  if left < 0 { none } else { Rate.units(Int(left)) }
+}
+
+fn Transitions.check_move(self, move: Move) fails Refusal {
+  claim if succeeds {
+    every row in move.chances { row.rate >= 0 }
+  }
+
+  claim if succeeds {
+    any state in @states {
+      state.name == move.from and is_complete(move.chances, state.ages) and @lands(move, state.ages)
+    }
+  }
+
+  claim never fails Refusal { reason: :over_one, .. }
+
+  from = @states[@position(move.from)]
+  check_table(move.chances, from.ages, move.label())
+  name = move.to else return
+  if name == from.name { fail Refusal { reason: :same_state, subject: move.label() } }
+
+  to = @states[@position(name)]
+  for age in from.ages.first..=from.ages.last {
+    if move.chance_at(age) > 0 { to.check_age(age + 1) }
+  }
+}
+
+// This covers the ages outside the state's own too, since a table that's wrong there is suspect.
+fn Transitions.check_chances(self, state: State) fails Refusal {
+  claim succeeds == every age in 0..=150 { @sum_of_chances(state.name, age) <= 1_000_000_000_000 }
+
+  for age in 0..=max_age {
+    if @chance_of_staying(state.name, age) is none {
+      fail Refusal { reason: :over_one, subject: state.label(), age }
+    }
+  }
+}
+
+fn Transitions.check_ending(self, state: State) fails Refusal {
+  claim if succeeds { @has_ending(state) }
+
+  age = state.ages.last
+  if state.next is some(name) {
+    @states[@position(name)].check_age(age + 1)
+  } else if @chance_of_staying(state.name, age) != 0 {
+    fail Refusal { reason: :open_ended, subject: state.label(), age }
+  }
+}
+
+pub fn State.check_age(self, age: Int) fails Refusal {
+  claim succeeds == (@ages.first <= age <= @ages.last)
+
+  if not @ages.has(age) {
+    fail Refusal { reason: :missing_age, subject: @label(), age }
+  }
+}
+
+pub fn State.label(self) -> Text { names.label("state", @name) }
+
+pub fn Move.chance_at(self, age: Int) -> Rate {
+  tables.rate_at(@chances, age) else panic("a checked move has every age of its state")
+}
+
+fn Move.label(self) -> Text {
+  if @to is some(to) {
+    "the move from \"{@from}\" to \"{to}\""
+  } else {
+    "the exit from \"{@from}\""
+  }
+}
