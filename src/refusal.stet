@@ -10,6 +10,7 @@ pub table Reason | words: Str {
   same_state     | "leads back to the state that it leaves"
   over_one       | "has chances of leaving that add up to more than one"
   open_ended     | "has people left in it, and no next state, when it ends"
+  bad_interest   | "has to be more than minus one"
 }
 
 pub data Refusal {

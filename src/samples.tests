@@ -1,7 +1,43 @@
 // Made-up inputs that the tests share.
 
+import ./assumptions { Assumptions, Benefit, Payment }
+import ./states { Move, State, Transitions }
 import ./tables { Ages, Rate, Row }
 
 pub fn ages(first: Int, last: Int) -> Ages { Ages { first, last } }
 
 pub fn row(first: Int, last: Int, rate: Rate) -> Row { Row { ages: ages(first, last), rate } }
+
+// People work at 62 to 64, may become disabled or die, and are retired at 65 and 66.
+pub fn career() -> Transitions {
+  Transitions {
+    states: [
+      State { name: "working", ages: ages(62, 64), next: "retired" },
+      State { name: "disabled", ages: ages(63, 64), next: "retired" },
+      State { name: "retired", ages: ages(65, 66) },
+    ],
+    moves: [
+      Move { from: "working", to: "disabled", chances: [row(62, 63, 0.1), row(64, 64, 0)] },
+      Move { from: "working", to: none, chances: [row(62, 64, 0.2)] },
+      Move { from: "retired", to: none, chances: [row(65, 65, 0.5), row(66, 66, 1)] },
+    ],
+  }
+}
+
+// Pays the same share of an amount at every age.
+pub fn flat(state: Str, amount: Str, share: Rate) -> Payment {
+  Payment { state, amount, shares: [row(0, 150, share)] }
+}
+
+// Benefits for that career. At 25% interest, each year's wait multiplies a value by 0.8.
+pub fn small_plan() -> Assumptions {
+  Assumptions {
+    interest: 0.25,
+    transitions: career(),
+    amounts: ["pension", "salary"],
+    benefits: [
+      Benefit { name: "old age", payments: [flat("retired", "pension", 1)] },
+      Benefit { name: "disability", payments: [flat("disabled", "salary", 0.5)] },
+    ],
+  }
+}

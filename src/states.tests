@@ -1,20 +1,4 @@
-import ./samples { ages, row }
-
-// People work at 62 to 64, may become disabled or die, and are retired at 65 and 66.
-fn career() -> Transitions {
-  Transitions {
-    states: [
-      State { name: "working", ages: ages(62, 64), next: "retired" },
-      State { name: "disabled", ages: ages(63, 64), next: "retired" },
-      State { name: "retired", ages: ages(65, 66) },
-    ],
-    moves: [
-      Move { from: "working", to: "disabled", chances: [row(62, 63, 0.1), row(64, 64, 0)] },
-      Move { from: "working", to: none, chances: [row(62, 64, 0.2)] },
-      Move { from: "retired", to: none, chances: [row(65, 65, 0.5), row(66, 66, 1)] },
-    ],
-  }
-}
+import ./samples { career, row }
 
 fn verdict(transitions: Transitions) -> Text {
   transitions.check() catch refusal { return refusal.text() }

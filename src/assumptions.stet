@@ -1,0 +1,72 @@
+// What the actuaries describe: states, moves and the payments that are due in each state.
+
+import ./names { check_distinct }
+import ./refusal { Refusal }
+import ./states { Transitions }
+import ./tables { Rate, Row, check_table, is_complete }
+
+// Money that's due at the start of each year that begins in a state.
+pub data Payment {
+  state: Text,
+  // The name of the member's amount that this is a share of.
+  amount: Text,
+  // The share that's paid, by age. It needs every age of the state, and may be more than one.
+  shares: List<Row>,
+}
+
+// Payments whose values are reported together.
+pub data Benefit { name: Text, payments: List<Payment> }
+
+pub data Assumptions {
+  // The yearly rate that payments are discounted at. It may be negative.
+  interest: Rate,
+  transitions: Transitions,
+  // The names of the amounts that each member has, such as an insured salary.
+  amounts: List<Text>,
+  benefits: List<Benefit>,
+}
+
+// Whether each payment has exactly one share for each age of its state.
+pub spec fn Assumptions.has_every_share(self) -> Bool {
+  every benefit in @benefits {
+    every payment in benefit.payments { @has_shares_for(payment) }
+  }
+}
+
+spec fn Assumptions.has_shares_for(self, payment: Payment) -> Bool {
+  any state in @transitions.states {
+    state.name == payment.state and is_complete(payment.shares, state.ages)
+  }
+}
+
+pub fn Assumptions.check(self) fails Refusal {
+  claim if succeeds { @has_every_share() }
+
+  if @interest <= -1 {
+    fail Refusal { reason: :bad_interest, subject: "the interest rate" }
+  }
+
+  @transitions.check()
+  check_distinct(@amounts, "amount")
+  check_distinct(@benefits.map(benefit => benefit.name), "benefit")
+  for benefit in @benefits {
+    for payment in benefit.payments { @check_payment(payment, benefit.name) }
+  }
+}
+
+pub fn Assumptions.amount_position(self, name: Str) -> Size fails Refusal {
+  @amounts.find_where(amount => amount == name)
+    else fail Refusal { reason: :unknown_name, subject: names.label("amount", name) }
+}
+
+fn Assumptions.check_payment(self, payment: Payment, benefit_name: Str) fails Refusal {
+  claim if succeeds { @has_shares_for(payment) }
+
+  _ = @amount_position(payment.amount)
+  state = @transitions.states[@transitions.position(payment.state)]
+  check_table(
+    payment.shares,
+    state.ages,
+    "{names.label("benefit", benefit_name)} in {state.label()}",
+  )
+}
