@@ -129,6 +129,25 @@ pub fn Transitions.chance_of_staying(self, name: Str, age: Int) -> Rate? {
   if left < 0 { none } else { Rate.units(Int(left)) }
 }
 
+// Returns the positions of the states that someone may be in a year later, each with its chance. A
+// state that's reached in several ways is listed for each. The transitions must have been checked.
+pub fn Transitions.destinations(self, state: State, age: Int) -> List<(Size, Rate)> fails Refusal {
+  var found = List<(Size, Rate)>()
+  for move in @moves {
+    if move.from == state.name and move.to is some(name) and move.chance_at(age) > 0 {
+      found.push((@position(name), move.chance_at(age)))
+    }
+  }
+
+  staying = @chance_of_staying(state.name, age) else panic("checked chances are at most one")
+  if staying > 0 {
+    name = if age == state.ages.last and state.next is some(next) { next } else { state.name }
+    found.push((@position(name), staying))
+  }
+
+  found
+}
+
 fn Transitions.check_move(self, move: Move) fails Refusal {
   claim if succeeds {
     every row in move.chances { row.rate >= 0 }
@@ -185,7 +204,7 @@ pub fn State.check_age(self, age: Int) fails Refusal {
 
 pub fn State.label(self) -> Text { names.label("state", @name) }
 
-pub fn Move.chance_at(self, age: Int) -> Rate {
+fn Move.chance_at(self, age: Int) -> Rate {
   tables.rate_at(@chances, age) else panic("a checked move has every age of its state")
 }
 
