@@ -1,7 +1,62 @@
 // Values promised pensions, for a program in C.
 
+import ./src/assumptions { Assumptions }
+import ./src/factors { FactorTable, Factors, Yearly, add_scaled }
+import ./src/names
 import ./src/refusal { Refusal }
 import ./src/tables { Rate }
+import ./src/valuation { Francs, Valuation }
+
+pub data Member {
+  // The name of the member's state today. It's bytes because C can't pass Text that isn't UTF-8
+  // without stopping, and one such line in a membership file mustn't end the whole job.
+  state: List<u8>,
+  // The whole age today.
+  age: Int,
+  // One for each of the assumptions' `amounts`, in the same order.
+  amounts: List<Francs>,
+}
+
+// Compiled assumptions. Nothing changes a basis, so several threads can value members with one.
+pub type Basis { assumptions: Assumptions, factors: FactorTable }
+
+// Checks the assumptions and compiles them. The basis keeps its own copy of what it needs.
+export fn compile(assumptions: Assumptions) -> Basis fails Refusal {
+  claim if succeeds { assumptions.transitions.has_possible_chances() }
+  claim if succeeds {
+    assumptions.transitions.has_every_age() and assumptions.has_every_share()
+  }
+
+  claim if succeeds { assumptions.transitions.loses_nobody() }
+  claim if succeeds { identical(result.assumptions, assumptions) }
+  claim if fails Refusal { reason: :over_one, .. } {
+    not assumptions.transitions.has_possible_chances()
+  }
+
+  assumptions.check()
+  Basis { assumptions, factors: FactorTable.new(assumptions) }
+}
+
+// Returns a member's expected payments by year and their value today, split by benefit.
+export fn Basis.value(self, member: Member) -> Valuation fails Refusal {
+  claim if succeeds {
+    result.adds_up() and result.benefits.size == @assumptions.benefits.size
+  }
+
+  claim if succeeds {
+    any state in @assumptions.transitions.states {
+      state.name.bytes == member.state and state.ages.first <= member.age <= state.ages.last
+    }
+  }
+
+  name = member.state.utf8() else fail names.unknown("state", member.state.utf8_lossy())
+  position = @assumptions.transitions.position(name)
+  @assumptions.transitions.states[position].check_age(member.age)
+  @check_amounts(member.amounts)
+
+  factors = @factors.at(position, member.age)
+  Valuation.new(@expected_payments(factors, member.amounts), @assumptions.interest)
+}
 
 // Reads a decimal such as 0.0125 or 1.25e-2 exactly. Returns none if it isn't a number, is too
 // large or would have to be rounded.
@@ -9,3 +64,33 @@ export fn read_rate(text: [u8]) -> Rate? { Rate.read(try text.utf8()) }
 
 // Says in English what was refused and why.
 export fn explain(refusal: Refusal) -> Text { refusal.text() }
+
+fn Basis.check_amounts(self, amounts: [Francs]) fails Refusal {
+  if amounts.size != @assumptions.amounts.size {
+    fail Refusal { reason: :wrong_count, subject: "the member's amounts" }
+  }
+
+  if amounts.find_where(amount => amount < 0) is some(at) {
+    fail Refusal { reason: :negative, subject: names.label("amount", @assumptions.amounts[at]) }
+  }
+}
+
+// Multiplies the factors by a member's amounts, and adds them up for each benefit.
+fn Basis.expected_payments(self, factors: Factors, amounts: [Francs]) -> List<Yearly>
+    fails Refusal {
+  claim if succeeds { result.size == @assumptions.benefits.size }
+
+  var by_benefit = List<Yearly>(), next = 0
+  for benefit in @assumptions.benefits {
+    var expected: Yearly = []
+    for payment in benefit.payments {
+      amount = amounts[@assumptions.amount_position(payment.amount)]
+      add_scaled(edit expected, factors.payments[next], F64(amount))
+      next += 1
+    }
+
+    by_benefit.push(expected)
+  }
+
+  by_benefit
+}

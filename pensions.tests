@@ -1,3 +1,58 @@
+import ./src/samples { flat, small_plan }
+
+// Has a pension of 1,000 and a salary of 4,000.
+fn someone(state: Str, age: Int) -> Member {
+  Member { state: state.bytes, age, amounts: [1000, 4000] }
+}
+
+fn verdict(plan: Assumptions, member: Member) -> Text {
+  valuation = compile(plan).value(member) catch refusal { return explain(refusal) }
+  "{valuation.total}"
+}
+
+test "a working member's payments and values, worked by hand" {
+  valuation = compile(small_plan()).value(someone("working", 63))
+  [old_age, disability] = valuation.benefits else panic("the plan has two benefits")
+  expect old_age.payments == [0, 0, 660, 330]
+  expect old_age.value == 591.36  // 660 * 0.64 + 330 * 0.512
+  expect disability.payments == [0, 200, 0, 0]
+  expect disability.value == 160
+  expect valuation.payments == [0, 200, 660, 330]
+  expect valuation.total == 751.36
+}
+
+test "a benefit adds up its payments, each from its own amount" {
+  var plan = small_plan()
+  plan.benefits[0].payments.push(flat("retired", "salary", 0.1))
+  expect compile(plan).value(someone("retired", 65)).benefits[0].payments == [1400, 700]
+}
+
+test "a member with no amounts due has no years of payments" {
+  valuation = compile(small_plan()).value(Member { ..someone("working", 62), amounts: [0, 0] })
+  expect valuation.total == 0 and valuation.payments == []
+}
+
+test "a member is refused at an age that their state doesn't have" {
+  age = each(Int.min_value(), -1, 64, 67, Int.max_value())
+  expect verdict(small_plan(), someone("retired", age))
+    == "state \"retired\" has no entry at age {age}"
+}
+
+test "a member needs a declared state, and each amount" {
+  retired = someone("retired", 65)
+  expect verdict(small_plan(), retired) == "1400.00"
+  expect verdict(small_plan(), someone("Retired", 65)) == `state "Retired" isn't declared`
+  expect verdict(small_plan(), Member { ..retired, amounts: [1000, -0.01] })
+    == `amount "salary" is negative`
+  expect verdict(small_plan(), Member { ..retired, amounts: List.filled(each(0, 1, 3), Francs(1)) })
+    == "the member's amounts don't match the amounts that the assumptions declare"
+}
+
+test "a state's name that isn't UTF-8 is refused like any other unknown one" {
+  member = Member { ..someone("retired", 65), state: ['r', 0xe9] }
+  expect compile(small_plan()).value(member) fails Refusal { reason: :unknown_name, .. }
+}
+
 test read_rate {
   "0.0125"          => some(0.0125)
   "1.25e-2"         => some(0.0125)

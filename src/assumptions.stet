@@ -55,8 +55,7 @@ pub fn Assumptions.check(self) fails Refusal {
 }
 
 pub fn Assumptions.amount_position(self, name: Str) -> Size fails Refusal {
-  @amounts.find_where(amount => amount == name)
-    else fail Refusal { reason: :unknown_name, subject: names.label("amount", name) }
+  @amounts.find_where(amount => amount == name) else fail names.unknown("amount", name)
 }
 
 fn Assumptions.check_payment(self, payment: Payment, benefit_name: Str) fails Refusal {

@@ -20,6 +20,8 @@ pub type FactorTable { entries: Map<(Size, Int), Factors> }
 // The assumptions must have been checked. This works down from the oldest age, since the factors at
 // one age are this year's payments and then a mix of the next age's factors.
 pub fn FactorTable.new(assumptions: Assumptions) -> FactorTable fails Refusal {
+  claim succeeds or fails Refusal { reason: :unknown_name, .. }
+
   payments = assumptions.benefits.flat_map(benefit => benefit.payments)
   var compiled = FactorTable { entries: Map() }
   for age in reverse 0..=max_age {

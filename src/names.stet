@@ -5,7 +5,12 @@ import ./refusal { Refusal }
 // Words a named thing for a refusal, as in `state "retired"`.
 pub fn label(kind: Str, name: Str) -> Text { "{kind} \"{name}\"" }
 
+pub fn unknown(kind: Str, name: Str) -> Refusal {
+  Refusal { reason: :unknown_name, subject: label(kind, name) }
+}
+
 pub fn check_distinct(names: [Text], kind: Str) fails Refusal {
+  claim succeeds or fails Refusal { reason: :repeated_name, .. }
   claim succeeds == every later in 0..names.size {
     every earlier in 0..later { names[earlier] != names[later] }
   }

@@ -11,6 +11,8 @@ pub table Reason | words: Str {
   over_one       | "has chances of leaving that add up to more than one"
   open_ended     | "has people left in it, and no next state, when it ends"
   bad_interest   | "has to be more than minus one"
+  wrong_count    | "don't match the amounts that the assumptions declare"
+  too_large      | "is too large to report in centimes"
 }
 
 pub data Refusal {

@@ -107,8 +107,7 @@ pub fn Transitions.position(self, name: Str) -> Size fails Refusal {
   claim succeeds == @states.any(state => state.name == name)
   claim if succeeds { result < @states.size and @states[result].name == name }
 
-  @states.find_where(state => state.name == name)
-    else fail Refusal { reason: :unknown_name, subject: names.label("state", name) }
+  @states.find_where(state => state.name == name) else fail names.unknown("state", name)
 }
 
 // Returns what's left of one after the chances of leaving, or none if they exceed it.

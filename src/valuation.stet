@@ -1,0 +1,75 @@
+// Discounts expected payments, and rounds them for reporting. This is the only place that rounds
+// money.
+
+import ./refusal { Refusal }
+import ./tables { Rate }
+
+// In C, this is a count of centimes.
+pub type Francs = Decimal(2)
+
+pub data BenefitValue {
+  // What the benefit's expected payments are worth today.
+  value: Francs,
+  // What's expected to be paid in each year, undiscounted. Year 0 is paid today.
+  payments: List<Francs>,
+}
+
+pub data Valuation {
+  // The sum of the benefits' values.
+  total: Francs,
+  // The sum of the benefits' payments in each year, up to the last in which one could be due.
+  payments: List<Francs>,
+  // One for each benefit, in the assumptions' order. Each has as many years as `payments`.
+  benefits: List<BenefitValue>,
+}
+
+pub spec fn Valuation.adds_up(self) -> Bool {
+  @total == @benefits.sum(benefit => benefit.value)
+    and (every benefit in @benefits { benefit.payments.size == @payments.size })
+    and every year, paid in @payments { paid == @benefits.sum(benefit => benefit.payments[year]) }
+}
+
+// Takes each benefit's unrounded payments by year. The totals are sums of rounded figures, so that
+// adding a benefit never moves a centime into or out of another.
+pub fn Valuation.new(expected: [List<F64>], interest: Rate) -> Valuation fails Refusal {
+  claim if succeeds { result.adds_up() and result.benefits.size == expected.size }
+
+  years = expected.map(yearly => yearly.size).max() else 0
+  discount = 1.0 / (1.0 + F64(interest))
+  var benefits = List<BenefitValue>()
+  for yearly in expected {
+    var payments = yearly.map(paid => rounded(paid))
+    payments.grow_to(years, 0)
+    benefits.push(BenefitValue { value: rounded(present_value(yearly, discount)), payments })
+  }
+
+  var payments = List<Francs>()
+  for year in 0..years {
+    payments.push(sum_of(benefits, benefit => benefit.payments[year]))
+  }
+
+  Valuation { total: sum_of(benefits, benefit => benefit.value), payments, benefits }
+}
+
+fn present_value(yearly: [F64], discount: F64) -> F64 {
+  var value = 0.0
+  for paid in reverse yearly { value = paid + discount * value }
+  value
+}
+
+fn rounded(francs: F64) -> Francs fails Refusal {
+  Francs.from_float(francs, :half_up) else fail too_large()
+}
+
+fn sum_of(benefits: [BenefitValue], figure: pure fn(BenefitValue) -> Francs) -> Francs
+    fails Refusal {
+  claim if succeeds { result == benefits.sum(benefit => figure(benefit)) }
+
+  var sum = Francs(0)
+  for benefit in benefits { sum = sum.checked_add(figure(benefit)) else fail too_large() }
+  sum
+}
+
+fn too_large() -> Refusal {
+  Refusal { reason: :too_large, subject: "a payment or a value" }
+}
