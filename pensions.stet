@@ -4,21 +4,26 @@ import ./src/assumptions { Assumptions }
 import ./src/factors { FactorTable, Factors, Yearly, add_scaled }
 import ./src/names
 import ./src/refusal { Refusal }
+import ./src/spouses { Spouse, SurvivorTable }
+import ./src/states { State }
 import ./src/tables { Rate }
 import ./src/valuation { Francs, Valuation }
 
+// Someone who has been promised benefits. A widow or widower whose pension is already being paid is
+// given with a spouse's state and their own age.
 pub data Member {
   // The name of the member's state today. It's bytes because C can't pass Text that isn't UTF-8
   // without stopping, and one such line in a membership file mustn't end the whole job.
   state: List<u8>,
   // The whole age today.
   age: Int,
+  spouse: Spouse,
   // One for each of the assumptions' `amounts`, in the same order.
   amounts: List<Francs>,
 }
 
 // Compiled assumptions. Nothing changes a basis, so several threads can value members with one.
-pub type Basis { assumptions: Assumptions, factors: FactorTable }
+pub type Basis { assumptions: Assumptions, factors: FactorTable, survivors: SurvivorTable }
 
 // Checks the assumptions and compiles them. The basis keeps its own copy of what it needs.
 export fn compile(assumptions: Assumptions) -> Basis fails Refusal {
@@ -27,14 +32,21 @@ export fn compile(assumptions: Assumptions) -> Basis fails Refusal {
     assumptions.transitions.has_every_age() and assumptions.has_every_share()
   }
 
-  claim if succeeds { assumptions.transitions.loses_nobody() }
+  claim if succeeds {
+    assumptions.transitions.loses_nobody() and assumptions.spouses.is_sound()
+  }
+
   claim if succeeds { identical(result.assumptions, assumptions) }
   claim if fails Refusal { reason: :over_one, .. } {
     not assumptions.transitions.has_possible_chances()
   }
 
   assumptions.check()
-  Basis { assumptions, factors: FactorTable.new(assumptions) }
+  Basis {
+    assumptions,
+    factors: FactorTable.new(assumptions),
+    survivors: SurvivorTable.new(assumptions.spouses),
+  }
 }
 
 // Returns a member's expected payments by year and their value today, split by benefit.
@@ -51,10 +63,12 @@ export fn Basis.value(self, member: Member) -> Valuation fails Refusal {
 
   name = member.state.utf8() else fail names.unknown("state", member.state.utf8_lossy())
   position = @assumptions.transitions.position(name)
-  @assumptions.transitions.states[position].check_age(member.age)
+  state = @assumptions.transitions.states[position]
+  state.check_age(member.age)
+  @check_spouse(member.spouse, state)
   @check_amounts(member.amounts)
 
-  factors = @factors.at(position, member.age)
+  factors = @with_survivor(@factors.at(position, member.age), member)
   Valuation.new(@expected_payments(factors, member.amounts), @assumptions.interest)
 }
 
@@ -65,6 +79,15 @@ export fn read_rate(text: [u8]) -> Rate? { Rate.read(try text.utf8()) }
 // Says in English what was refused and why.
 export fn explain(refusal: Refusal) -> Text { refusal.text() }
 
+fn Basis.check_spouse(self, spouse: Spouse, state: State) fails Refusal {
+  if state.life == :member {
+    @survivors.check(spouse)
+  } else if spouse is :aged(_) {
+    // With two ages, there's no telling which of them is the survivor's.
+    fail Refusal { reason: :wrong_life, subject: "a second age for someone in {state.label()}" }
+  }
+}
+
 fn Basis.check_amounts(self, amounts: [Francs]) fails Refusal {
   if amounts.size != @assumptions.amounts.size {
     fail Refusal { reason: :wrong_count, subject: "the member's amounts" }
@@ -73,6 +96,21 @@ fn Basis.check_amounts(self, amounts: [Francs]) fails Refusal {
   if amounts.find_where(amount => amount < 0) is some(at) {
     fail Refusal { reason: :negative, subject: names.label("amount", @assumptions.amounts[at]) }
   }
+}
+
+// Adds to a member's own factors those of the spouse who may be left in each year.
+fn Basis.with_survivor(self, own: Factors, member: Member) -> Factors fails Refusal {
+  var both = own
+  for position, state in @assumptions.transitions.states {
+    for year, death in own.deaths[position] {
+      if death == 0.0 { continue }
+      survivor = @survivors.after_death(member.spouse, year) else continue
+      state.check_age(survivor.age)
+      both.add_later(@factors.at(position, survivor.age), death * survivor.chance, year + 1)
+    }
+  }
+
+  both
 }
 
 // Multiplies the factors by a member's amounts, and adds them up for each benefit.

@@ -1,8 +1,8 @@
-import ./src/samples { flat, small_plan }
+import ./src/samples { flat, plan_with_spouses, small_plan }
 
 // Has a pension of 1,000 and a salary of 4,000.
 fn someone(state: Str, age: Int) -> Member {
-  Member { state: state.bytes, age, amounts: [1000, 4000] }
+  Member { state: state.bytes, age, spouse: :nobody, amounts: [1000, 4000] }
 }
 
 fn verdict(plan: Assumptions, member: Member) -> Text {
@@ -51,6 +51,41 @@ test "a member needs a declared state, and each amount" {
 test "a state's name that isn't UTF-8 is refused like any other unknown one" {
   member = Member { ..someone("retired", 65), state: ['r', 0xe9] }
   expect compile(small_plan()).value(member) fails Refusal { reason: :unknown_name, .. }
+}
+
+fn pensioner_with(spouse: Spouse) -> Member { Member { ..someone("retired", 65), spouse } }
+
+test "a spouse's pension, worked by hand" {
+  valuation = compile(plan_with_spouses()).value(pensioner_with(:aged(50)))
+
+  // 0.5 * 0.9 are widowed at 51, and 0.5 * 0.81 at 52. Half of the widowed die each year.
+  expect valuation.benefits[2].payments == [0, 270, 378, 189]
+  expect valuation.benefits[2].value == 554.69
+  expect valuation.total == 1954.69
+}
+
+test "nothing is paid to a spouse who isn't there, or can't outlive the year" {
+  expect verdict(plan_with_spouses(), pensioner_with(each(Spouse.nobody, :aged(53)))) == "1400.00"
+}
+
+test "someone who's already widowed is valued by their own age" {
+  widow = someone("widowed", 52)
+  expect compile(plan_with_spouses()).value(widow).payments == [600, 300]
+  expect verdict(plan_with_spouses(), Member { ..widow, spouse: :aged(51) })
+    == `a second age for someone in state "widowed" mixes up a member's life with a spouse's`
+}
+
+test "a spouse's age has to be in the spouses' life table" {
+  age = each(Int.min_value(), 49, 54, Int.max_value())
+  expect verdict(each(plan_with_spouses(), small_plan()), pensioner_with(:aged(age)))
+    == "the spouses' life table has no entry at age {age}"
+}
+
+test "a member is refused if their spouse could be widowed at an age that's missing" {
+  var plan = plan_with_spouses()
+  plan.transitions.states[3].ages.first = 52
+  expect verdict(plan, pensioner_with(:aged(50))) == `state "widowed" has no entry at age 51`
+  expect verdict(plan, pensioner_with(:aged(51))) == "1857.92"
 }
 
 test read_rate {

@@ -2,6 +2,7 @@
 
 import ./names { check_distinct }
 import ./refusal { Refusal }
+import ./spouses { Spouses }
 import ./states { Transitions }
 import ./tables { Rate, Row, check_table, is_complete }
 
@@ -21,6 +22,7 @@ pub data Assumptions {
   // The yearly rate that payments are discounted at. It may be negative.
   interest: Rate,
   transitions: Transitions,
+  spouses: Spouses = Spouses {},
   // The names of the amounts that each member has, such as an insured salary.
   amounts: List<Text>,
   benefits: List<Benefit>,
@@ -47,6 +49,7 @@ pub fn Assumptions.check(self) fails Refusal {
   }
 
   @transitions.check()
+  @spouses.check()
   check_distinct(@amounts, "amount")
   check_distinct(@benefits.map(benefit => benefit.name), "benefit")
   for benefit in @benefits {

@@ -1,4 +1,5 @@
-import ./samples { row, small_plan }
+import ./samples { ages, plan_with_spouses, row, small_plan }
+import ./spouses { LifeTable }
 
 fn verdict(plan: Assumptions) -> Text {
   plan.check() catch refusal { return refusal.text() }
@@ -33,4 +34,29 @@ test "interest may be negative, but can't take everything" {
   expect verdict(Assumptions { ..small_plan(), interest: -0.0075 }) == "accepted"
   expect verdict(Assumptions { ..small_plan(), interest: -1 })
     == "the interest rate has to be more than minus one"
+}
+
+test "a spouse never becomes a member" {
+  var plan = plan_with_spouses()
+  plan.transitions.moves[3].to = "retired"
+  expect plan.check() fails Refusal { reason: :wrong_life, .. }
+}
+
+test "a next state is for the same person" {
+  var plan = plan_with_spouses()
+  plan.transitions.states[0].next = "widowed"
+  expect plan.check() fails Refusal { reason: :wrong_life, .. }
+}
+
+fn verdict_on_spouses(deaths: [Row]) -> Text {
+  var plan = plan_with_spouses()
+  plan.spouses.life_table = LifeTable { ages: ages(50, 53), deaths }
+  verdict(plan).trim_prefix("the spouses' life table ")
+}
+
+test verdict_on_spouses {
+  [row(50, 52, 0), row(53, 53, 1)] => "accepted"
+  [row(50, 51, 0), row(53, 53, 1)] => "has no entry at age 52"
+  [row(50, 53, 0.999999999999)]    => "still has people in it when it ends at age 53"
+  [row(50, 53, 1.000000000001)]    => "has a chance of more than one at age 50"
 }

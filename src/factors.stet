@@ -12,6 +12,9 @@ pub type Yearly = List<F64>
 pub data Factors {
   // For each payment of each benefit, in order, what's paid for one franc of its amount.
   payments: List<Yearly>,
+  // For each state, the chance that the member dies during a year by a move into it. What's paid
+  // after that depends on the spouse, so it isn't in `payments`.
+  deaths: List<Yearly>,
 }
 
 // The factors for every age of every state, by the state's position and the age.
@@ -23,14 +26,23 @@ pub fn FactorTable.new(assumptions: Assumptions) -> FactorTable fails Refusal {
   claim succeeds or fails Refusal { reason: :unknown_name, .. }
 
   payments = assumptions.benefits.flat_map(benefit => benefit.payments)
+  states = assumptions.transitions.states
   var compiled = FactorTable { entries: Map() }
   for age in reverse 0..=max_age {
-    for position, state in assumptions.transitions.states {
+    for position, state in states {
       if not state.ages.has(age) { continue }
 
-      var factors = Factors { payments: payments.map(payment => due_now(payment, state, age)) }
+      var factors = Factors {
+        payments: payments.map(payment => due_now(payment, state, age)),
+        deaths: List.filled(states.size, Yearly()),
+      }
+
       for (to, chance) in assumptions.transitions.destinations(state, age) {
-        factors.add_later(compiled.at(to, age + 1), F64(chance), delay: 1)
+        if states[to].life == state.life {
+          factors.add_later(compiled.at(to, age + 1), F64(chance), delay: 1)
+        } else {
+          add_scaled(edit factors.deaths[to], [1.0], F64(chance))
+        }
       }
 
       compiled.entries[(position, age)] = factors
@@ -47,6 +59,7 @@ pub fn FactorTable.at(self, state: Size, age: Int) -> read Factors {
 // Adds what's expected from a state that's reached with this chance, `delay` years from now.
 pub fn Factors.add_later(edit self, later: Factors, chance: F64, delay: Size) {
   for at, yearly in later.payments { add_scaled(edit @payments[at], yearly, chance, delay) }
+  for at, yearly in later.deaths { add_scaled(edit @deaths[at], yearly, chance, delay) }
 }
 
 // Adds `scale` times each number of `part` to the year of `sum` that's `delay` years later.

@@ -9,7 +9,9 @@ pub table Reason | words: Str {
   repeated_name  | "is declared more than once"
   same_state     | "leads back to the state that it leaves"
   over_one       | "has chances of leaving that add up to more than one"
-  open_ended     | "has people left in it, and no next state, when it ends"
+  open_ended     | "still has people in it when it ends"
+  bad_chance     | "has a chance of more than one"
+  wrong_life     | "mixes up a member's life with a spouse's"
   bad_interest   | "has to be more than minus one"
   wrong_count    | "don't match the amounts that the assumptions declare"
   too_large      | "is too large to report in centimes"

@@ -1,6 +1,7 @@
 // Made-up inputs that the tests share.
 
 import ./assumptions { Assumptions, Benefit, Payment }
+import ./spouses { LifeTable }
 import ./states { Move, State, Transitions }
 import ./tables { Ages, Rate, Row }
 
@@ -40,4 +41,25 @@ pub fn small_plan() -> Assumptions {
       Benefit { name: "disability", payments: [flat("disabled", "salary", 0.5)] },
     ],
   }
+}
+
+// The small plan, with 60% of the pension for the spouse of someone who dies in retirement. Spouses
+// are 50 to 53, and die faster once they're widowed.
+pub fn plan_with_spouses() -> Assumptions {
+  var plan = small_plan()
+  plan.transitions.states.push(State { name: "widowed", life: :spouse, ages: ages(51, 53) })
+  plan.transitions.moves[2].to = "widowed"
+  plan.transitions.moves.push(Move {
+    from: "widowed",
+    to: none,
+    chances: [row(51, 52, 0.5), row(53, 53, 1)],
+  })
+
+  plan.spouses.life_table = LifeTable {
+    ages: ages(50, 53),
+    deaths: [row(50, 52, 0.1), row(53, 53, 1)],
+  }
+
+  plan.benefits.push(Benefit { name: "spouse", payments: [flat("widowed", "pension", 0.6)] })
+  plan
 }

@@ -4,8 +4,12 @@ import ./names { check_distinct }
 import ./refusal { Refusal }
 import ./tables { Ages, Rate, Row, check_table, is_complete, max_age }
 
+// Who's in a state, and so whose age its tables go by.
+pub type Life = member | spouse
+
 pub data State {
   name: Text,
+  life: Life = :member,
   // The ages at which someone can start a year in this state.
   ages: Ages,
   // Where those go who haven't left by the end of the last age, as the working retire. With none,
@@ -16,7 +20,8 @@ pub data State {
 // One cause of leaving a state. Whoever makes no move in a year stays where they are.
 pub data Move {
   from: Text,
-  // With none, the promise ends and nothing more is paid.
+  // With none, the promise ends and nothing more is paid. A move from a member's state to a
+  // spouse's is the member's death, and ends the promise unless a spouse is alive.
   to: Text?,
   // The chance of making this move during a year, by the age at its start. It needs every age of
   // `from`.
@@ -57,30 +62,35 @@ pub spec fn Transitions.has_every_age(self) -> Bool {
 pub spec fn Transitions.loses_nobody(self) -> Bool {
   every state in @states {
     @has_ending(state) and every move in @moves {
-      if move.from == state.name { @lands(move, state.ages) }
+      if move.from == state.name { @lands(move, state) }
     }
   }
 }
 
 spec fn Transitions.has_ending(self, state: State) -> Bool {
   if state.next is some(name) {
-    @admits(name, state.ages.last + 1)
+    @admits(name, state.life, state.ages.last + 1)
   } else {
     @sum_of_chances(state.name, state.ages.last) == 1_000_000_000_000
   }
 }
 
-spec fn Transitions.lands(self, move: Move, ages: Ages) -> Bool {
-  every age in ages.first..=ages.last {
+spec fn Transitions.lands(self, move: Move, from: State) -> Bool {
+  every age in from.ages.first..=from.ages.last {
     if move.to is some(name) and tables.rate_at(move.chances, age) is some(chance) and chance > 0 {
-      @admits(name, age + 1)
+      @admits(name, from.life, age + 1)
     }
   }
 }
 
-spec fn Transitions.admits(self, name: Str, age: Int) -> Bool {
+// The age at which a spouse is widowed depends on the member, so it's checked when one is valued.
+spec fn Transitions.admits(self, name: Str, life: Life, age: Int) -> Bool {
   @states.find_where(state => state.name == name) is some(at)
-    and @states[at].ages.first <= age <= @states[at].ages.last
+    and if @states[at].life == life {
+      @states[at].ages.first <= age <= @states[at].ages.last
+    } else {
+      life == :member
+    }
 }
 
 pub fn Transitions.check(self) fails Refusal {
@@ -154,7 +164,7 @@ fn Transitions.check_move(self, move: Move) fails Refusal {
 
   claim if succeeds {
     any state in @states {
-      state.name == move.from and is_complete(move.chances, state.ages) and @lands(move, state.ages)
+      state.name == move.from and is_complete(move.chances, state.ages) and @lands(move, state)
     }
   }
 
@@ -166,6 +176,9 @@ fn Transitions.check_move(self, move: Move) fails Refusal {
   if name == from.name { fail Refusal { reason: :same_state, subject: move.label() } }
 
   to = @states[@position(name)]
+  if from.life == :member and to.life == :spouse { return }  // The spouse's age isn't known yet.
+  if to.life != from.life { fail Refusal { reason: :wrong_life, subject: move.label() } }
+
   for age in from.ages.first..=from.ages.last {
     if move.chance_at(age) > 0 { to.check_age(age + 1) }
   }
@@ -187,7 +200,12 @@ fn Transitions.check_ending(self, state: State) fails Refusal {
 
   age = state.ages.last
   if state.next is some(name) {
-    @states[@position(name)].check_age(age + 1)
+    next = @states[@position(name)]
+    if next.life != state.life {
+      fail Refusal { reason: :wrong_life, subject: "the state after {state.label()}" }
+    }
+
+    next.check_age(age + 1)
   } else if @chance_of_staying(state.name, age) != 0 {
     fail Refusal { reason: :open_ended, subject: state.label(), age }
   }

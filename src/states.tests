@@ -65,8 +65,7 @@ test "a next state has to take over without a gap" {
 test "a life table that ends with people alive is refused" {
   var transitions = career()
   transitions.moves[2].chances[1].rate = 0.999999999999
-  expect verdict(transitions)
-    == `state "retired" has people left in it, and no next state, when it ends at age 66`
+  expect verdict(transitions) == `state "retired" still has people in it when it ends at age 66`
 }
 
 test "a misspelled state is refused wherever it's named" {
