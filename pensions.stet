@@ -104,7 +104,7 @@ fn Basis.with_survivor(self, own: Factors, member: Member) -> Factors fails Refu
   for position, state in @assumptions.transitions.states {
     for year, death in own.deaths[position] {
       if death == 0.0 { continue }
-      survivor = @survivors.after_death(member.spouse, year) else continue
+      survivor = @survivors.after_death(member.spouse, member.age, year) else continue
       state.check_age(survivor.age)
       both.add_later(@factors.at(position, survivor.age), death * survivor.chance, year + 1)
     }

@@ -88,6 +88,27 @@ test "a member is refused if their spouse could be widowed at an age that's miss
   expect verdict(plan, pensioner_with(:aged(51))) == "1857.92"
 }
 
+test "an assumed spouse goes by the member's age at death" {
+  valuation = compile(plan_with_spouses()).value(pensioner_with(:assumed))
+
+  // 0.5 * 0.8 are widowed at 51, and a year later 0.5 * 0.4 at 53.
+  expect valuation.benefits[2].payments == [0, 240, 240, 60]
+}
+
+test "no spouse is assumed without a marriage table" {
+  var plan = plan_with_spouses()
+  plan.spouses.marriages = []
+  expect verdict(plan, pensioner_with(:assumed)) == "the marriage table has no entry"
+}
+
+test "an assumed spouse needs an age that the state has, unless there's no chance of one" {
+  var plan = plan_with_spouses()
+  plan.spouses.marriages[1].age_difference = -13
+  expect verdict(plan, pensioner_with(:assumed)) == `state "widowed" has no entry at age 54`
+  plan.spouses.marriages[1].chance = 0
+  expect verdict(plan, pensioner_with(:assumed)) == "1699.52"
+}
+
 test read_rate {
   "0.0125"          => some(0.0125)
   "1.25e-2"         => some(0.0125)

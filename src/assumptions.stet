@@ -49,7 +49,7 @@ pub fn Assumptions.check(self) fails Refusal {
   }
 
   @transitions.check()
-  @spouses.check()
+  @spouses.check(@transitions)
   check_distinct(@amounts, "amount")
   check_distinct(@benefits.map(benefit => benefit.name), "benefit")
   for benefit in @benefits {

@@ -60,3 +60,17 @@ test verdict_on_spouses {
   [row(50, 53, 0.999999999999)]    => "still has people in it when it ends at age 53"
   [row(50, 53, 1.000000000001)]    => "has a chance of more than one at age 50"
 }
+
+test "the marriage table needs each age at which a spouse may be left" {
+  var plan = plan_with_spouses()
+  plan.transitions.moves[1].to = "widowed"
+  expect verdict(plan) == "the marriage table has no entry at age 62"
+}
+
+test "a marriage needs a possible chance and age difference" {
+  var plan = plan_with_spouses()
+  plan.spouses.marriages[1].chance = 1.1
+  expect verdict(plan) == "the marriage table has a chance of more than one at age 66"
+  plan.spouses.marriages[0].age_difference = each(Int.min_value(), -151, 151, Int.max_value())
+  expect plan.check() fails Refusal { reason: :bad_ages, .. }
+}

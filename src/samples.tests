@@ -1,7 +1,7 @@
 // Made-up inputs that the tests share.
 
 import ./assumptions { Assumptions, Benefit, Payment }
-import ./spouses { LifeTable }
+import ./spouses { LifeTable, Marriage }
 import ./states { Move, State, Transitions }
 import ./tables { Ages, Rate, Row }
 
@@ -60,6 +60,10 @@ pub fn plan_with_spouses() -> Assumptions {
     deaths: [row(50, 52, 0.1), row(53, 53, 1)],
   }
 
+  plan.spouses.marriages = [
+    Marriage { ages: ages(65, 65), chance: 0.8, age_difference: -15 },
+    Marriage { ages: ages(66, 66), chance: 0.4, age_difference: -14 },
+  ]
   plan.benefits.push(Benefit { name: "spouse", payments: [flat("widowed", "pension", 0.6)] })
   plan
 }

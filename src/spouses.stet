@@ -2,9 +2,13 @@
 
 import ./factors { Yearly, add_scaled }
 import ./refusal { Refusal }
-import ./tables { Ages, Row, check_table, is_complete, rate_at }
+import ./states { Transitions }
+import ./tables { Ages, Rate, Row, check_table, is_complete, max_age, rate_at }
 
 pub type Spouse =
+  // It isn't known whom the member will leave, so the marriage table decides. Actuaries call this
+  // the collective method.
+  | assumed
   // There's no spouse, so a move into a spouse's state ends the promise.
   | nobody
   // There's a spouse of this whole age today.
@@ -13,13 +17,26 @@ pub type Spouse =
 // A spouse's yearly chance of dying, by the spouse's own age. It has to be one at the last age.
 pub data LifeTable { ages: Ages, deaths: List<Row> }
 
+// Whom a member is assumed to leave, if they die in a year that they start at one of these ages.
+pub data Marriage {
+  ages: Ages,
+  // The chance that there's a spouse, who's alive at the end of that year.
+  chance: Rate,
+  // The spouse's age minus the member's.
+  age_difference: Int,
+}
+
 pub data Spouses {
   // Applies until the member has died, after which the moves from the spouse's state do. With none,
   // a member whose spouse is `aged` is refused.
   life_table: LifeTable? = none,
+  // It needs every age of each member's state that has a move to a spouse's. If it's empty, a
+  // member whose spouse is `assumed` is refused.
+  marriages: List<Marriage> = [],
 }
 
 const life_table_label = "the spouses' life table"
+const marriages_label = "the marriage table"
 
 // Whether every needed age is there, with a possible chance, and the life table leaves nobody
 // alive.
@@ -31,7 +48,7 @@ pub spec fn Spouses.is_sound(self) -> Bool {
   }
 }
 
-pub fn Spouses.check(self) fails Refusal {
+pub fn Spouses.check(self, transitions: Transitions) fails Refusal {
   claim if succeeds { @is_sound() }
   claim never fails Refusal { reason: :over_one, .. }
 
@@ -40,6 +57,24 @@ pub fn Spouses.check(self) fails Refusal {
     if rate_at(life.deaths, life.ages.last) != 1 {
       fail Refusal { reason: :open_ended, subject: life_table_label, age: life.ages.last }
     }
+  }
+
+  if not @marriages.is_empty() { check_marriages(@marriages, transitions) }
+}
+
+fn check_marriages(marriages: [Marriage], transitions: Transitions) fails Refusal {
+  claim never fails Refusal { reason: :over_one, .. }
+
+  for marriage in marriages {
+    marriage.ages.check(marriages_label)
+    if not -max_age <= marriage.age_difference <= max_age {
+      fail Refusal { reason: :bad_ages, subject: marriages_label, age: marriage.ages.first }
+    }
+  }
+
+  chances = marriages.map(marriage => Row { ages: marriage.ages, rate: marriage.chance })
+  for state in transitions.states {
+    if transitions.may_leave_spouse(state) { check_chances(chances, state.ages, marriages_label) }
   }
 }
 
@@ -62,16 +97,31 @@ pub data Survivor { chance: F64, age: Int }
 pub type SurvivorTable {
   // By a spouse's age today, the chance of being alive at the start of each year.
   alive: Map<Int, Yearly>,
+  // By a member's age at the start of the year of their death, whom they're assumed to leave.
+  assumed: Map<Int, Survivor>,
 }
 
 // The spouses' tables must have been checked.
 pub fn SurvivorTable.new(spouses: Spouses) -> SurvivorTable {
-  SurvivorTable { alive: spouses.life_table.map(life => life.survival()) else Map() }
+  var assumed = Map<Int, Survivor>()
+  for marriage in spouses.marriages {
+    for age in marriage.ages.first..=marriage.ages.last {
+      assumed[age] = Survivor {
+        chance: F64(marriage.chance),
+        age: age + marriage.age_difference + 1,
+      }
+    }
+  }
+
+  SurvivorTable { alive: spouses.life_table.map(life => life.survival()) else Map(), assumed }
 }
 
 // Refuses a spouse whom the tables don't cover.
 pub fn SurvivorTable.check(self, spouse: Spouse) fails Refusal {
   match spouse {
+    :assumed => if @assumed.is_empty() {
+      fail Refusal { reason: :missing_age, subject: marriages_label }
+    }
     :nobody => {}
     :aged(age) => if not @alive.has(age) {
       fail Refusal { reason: :missing_age, subject: life_table_label, age }
@@ -79,10 +129,15 @@ pub fn SurvivorTable.check(self, spouse: Spouse) fails Refusal {
   }
 }
 
-// Returns who's left if the member dies during this year, or none if nobody can be. The spouse must
-// have been checked.
-pub fn SurvivorTable.after_death(self, spouse: Spouse, year: Size) -> Survivor? {
+// Returns who's left if a member of this age today dies during the given year, or none if nobody
+// can be. The spouse must have been checked.
+pub fn SurvivorTable.after_death(self, spouse: Spouse, member_age: Int, year: Size) -> Survivor? {
   match spouse {
+    :assumed => {
+      survivor = @assumed.get(member_age + year)
+        else panic("a checked marriage table has every age at which a spouse may be left")
+      if survivor.chance > 0.0 { survivor } else { none }
+    }
     :nobody => none
     :aged(age) => {
       alive = @alive.get(age) else panic("a checked spouse is in the life table")

@@ -157,6 +157,15 @@ pub fn Transitions.destinations(self, state: State, age: Int) -> List<(Size, Rat
   found
 }
 
+// Whether this is a member's state that has a move to a spouse's.
+pub fn Transitions.may_leave_spouse(self, state: State) -> Bool {
+  state.life == :member
+    and @moves.any(
+      move => move.from == state.name
+        and @states.any(to => to.life == :spouse and move.to == to.name)
+    )
+}
+
 fn Transitions.check_move(self, move: Move) fails Refusal {
   claim if succeeds {
     every row in move.chances { row.rate >= 0 }
