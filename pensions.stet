@@ -76,6 +76,9 @@ export fn Basis.value(self, member: Member) -> Valuation fails Refusal {
 // large or would have to be rounded.
 export fn read_rate(text: [u8]) -> Rate? { Rate.read(try text.utf8()) }
 
+// Reads an amount such as 31250.50 in the same way.
+export fn read_francs(text: [u8]) -> Francs? { Francs.read(try text.utf8()) }
+
 // Says in English what was refused and why.
 export fn explain(refusal: Refusal) -> Text { refusal.text() }
 

@@ -116,3 +116,8 @@ test read_rate {
   "1,5"             => none
   ""                => none
 }
+
+test read_francs {
+  "31250.5" => some(31250.50)
+  "0.005"   => none
+}

@@ -1,0 +1,68 @@
+#!/bin/sh
+# Builds the library for C, and tests its callers. It runs in the package's folder.
+set -eu
+
+stet build --lib c pensions.stet -o dist/c
+work=$(mktemp -d)
+trap 'rm -rf "$work"' EXIT
+
+build() {
+  cc -O2 -Wall -Wextra -Werror -iquote dist/c "hosts/c/$1.c" dist/c/libpensions.a -pthread -o "$work/$1"
+}
+
+# Runs the batch job, and expects an exit code and exactly these complaints.
+batch() {
+  expected=$1 complaints=$2 status=0
+  shift 2
+  "$work/batch" "$@" >"$work/out" 2>"$work/errors" || status=$?
+  if [ "$status" != "$expected" ] || [ "$(cat "$work/errors")" != "$complaints" ]; then
+    echo "batch $* exited with $status, and said: $(cat "$work/errors")" >&2
+    exit 1
+  fi
+}
+
+build batch
+
+# The sample fund, by value and by year.
+batch 0 "" sample/tables.csv sample/members.csv
+diff sample/values.csv "$work/out"
+batch 0 "" sample/tables.csv sample/members.csv --years
+grep -qx 'Didier,0,36000.00,0.00,0.00,36000.00' "$work/out"
+
+# Nobody is valued under tables with a gap, or with chances over one.
+sed 's/^death,70,/death,71,/' sample/tables.csv >"$work/gap"
+batch 2 "$work/gap: the move from \"retired\" to \"widowed\" has no entry at age 70" \
+  "$work/gap" sample/members.csv
+test ! -s "$work/out"
+sed 's/^disablement,18,39,.*/disablement,18,39,1/' sample/tables.csv >"$work/over"
+batch 2 "$work/over: state \"working\" has chances of leaving that add up to more than one at age 18" \
+  "$work/over" sample/members.csv
+test ! -s "$work/out"
+
+# Bad members are named, and don't change the values of those after them.
+{
+  head -n 1 sample/members.csv
+  echo 'Young,retired,57,nobody,1,1'
+  printf 'Latin,retrait\351,70,nobody,1,1\n'
+  echo 'Blank,retired,,nobody,1,1'
+  echo 'Unsaid,retired,70,,1,1'
+  echo 'Fraction,retired,70,nobody,0.001,1'
+  echo 'Short,retired,70'
+  tail -n +2 sample/members.csv
+} >"$work/mixed"
+batch 1 "Young: state \"retired\" has no entry at age 57
+Latin: state \"retrait$(printf '\357\277\275')\" isn't declared
+$work/mixed:4: bad age
+$work/mixed:5: bad spouse
+$work/mixed:6: bad amount
+$work/mixed:7: expected 6 cells" sample/tables.csv "$work/mixed"
+diff sample/values.csv "$work/out"
+
+# A large fund, in which every printed row adds up.
+awk 'BEGIN {
+  print "member,state,age,spouse,pension,salary"
+  for (i = 0; i < 100000; i++)
+    print i ",working," 18 + i % 47 "," (i % 2 ? "assumed" : 18 + i % 53) "," 9000 + i ".35," 50000 + i
+}' >"$work/large"
+batch 0 "" sample/tables.csv "$work/large"
+tr -d . <"$work/out" | awk -F, 'NR > 1 && $5 > 0 && $2 + $3 + $4 == $5 { good++ } END { exit good != 100000 }'
