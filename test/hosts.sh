@@ -21,6 +21,12 @@ batch() {
   fi
 }
 
+build example
+test "$("$work/example")" = "173049 centimes"
+
+build threads_test
+"$work/threads_test"
+
 build batch
 
 # The sample fund, by value and by year.

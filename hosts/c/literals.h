@@ -9,6 +9,7 @@
 #define FRANCS INT64_C(100)
 
 #define TEXT(literal) {"" literal, sizeof literal - 1, 0}
+#define BYTES(literal) {(uint8_t *)"" literal, sizeof literal - 1, 0}
 #define SOME(...) {true, __VA_ARGS__}
 #define LIST(Type, ...) \
   {(pensions_##Type[]){__VA_ARGS__}, sizeof (pensions_##Type[]){__VA_ARGS__} / sizeof(pensions_##Type), 0}
