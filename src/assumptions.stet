@@ -43,6 +43,7 @@ spec fn Assumptions.has_shares_for(self, payment: Payment) -> Bool {
 
 pub fn Assumptions.check(self) fails Refusal {
   claim if succeeds { @has_every_share() }
+  claim if fails Refusal { reason: :over_one, .. } { not @transitions.has_possible_chances() }
 
   if @interest <= -1 {
     fail Refusal { reason: :bad_interest, subject: "the interest rate" }
@@ -63,6 +64,7 @@ pub fn Assumptions.amount_position(self, name: Str) -> Size fails Refusal {
 
 fn Assumptions.check_payment(self, payment: Payment, benefit_name: Str) fails Refusal {
   claim if succeeds { @has_shares_for(payment) }
+  claim never fails Refusal { reason: :over_one, .. }
 
   _ = @amount_position(payment.amount)
   state = @transitions.states[@transitions.position(payment.state)]

@@ -2,7 +2,7 @@
 
 import ./names { check_distinct }
 import ./refusal { Refusal }
-import ./tables { Ages, Rate, Row, check_table, is_complete, max_age }
+import ./tables { Ages, Rate, Row, check_table, is_complete, is_in_range, max_age }
 
 // Who's in a state, and so whose age its tables go by.
 pub type Life = member | spouse
@@ -41,12 +41,9 @@ pub spec fn Transitions.sum_of_chances(self, name: Str, age: Int) -> Int {
 
 // Whether the chances of leaving each state are possible ones, at every age.
 pub spec fn Transitions.has_possible_chances(self) -> Bool {
-  (every move in @moves {
-    every row in move.chances { row.rate >= 0 }
-  })
-    and every state in @states {
-      every age in 0..=150 { @sum_of_chances(state.name, age) <= 1_000_000_000_000 }
-    }
+  (every move in @moves { is_in_range(move.chances) }) and every state in @states {
+    every age in 0..=150 { @sum_of_chances(state.name, age) <= 1_000_000_000_000 }
+  }
 }
 
 // Whether each move has exactly one chance for each age of the state that it leaves.
@@ -120,7 +117,8 @@ pub fn Transitions.position(self, name: Str) -> Size fails Refusal {
   @states.find_where(state => state.name == name) else fail names.unknown("state", name)
 }
 
-// Returns what's left of one after the chances of leaving, or none if they exceed it.
+// Returns what's left of one after the chances of leaving, or none if they exceed it. The moves
+// must have been checked.
 pub fn Transitions.chance_of_staying(self, name: Str, age: Int) -> Rate? {
   claim (result is none) == (@sum_of_chances(name, age) > 1_000_000_000_000)
   claim if result is some(chance) {
@@ -167,9 +165,7 @@ pub fn Transitions.may_leave_spouse(self, state: State) -> Bool {
 }
 
 fn Transitions.check_move(self, move: Move) fails Refusal {
-  claim if succeeds {
-    every row in move.chances { row.rate >= 0 }
-  }
+  claim if succeeds { is_in_range(move.chances) }
 
   claim if succeeds {
     any state in @states {

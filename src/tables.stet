@@ -30,17 +30,17 @@ pub spec fn is_complete(rows: [Row], ages: Ages) -> Bool {
   }
 }
 
+// Whether each row has possible ages, and a rate that isn't negative.
+pub spec fn is_in_range(rows: [Row]) -> Bool {
+  every row in rows {
+    0 <= row.ages.first <= row.ages.last <= 150 and row.rate >= 0
+  }
+}
+
 // Refuses a table that leaves out a needed age, repeats any age or has a negative rate. It may have
 // more ages than are needed, so that several states can share one life table.
 pub fn check_table(rows: [Row], needed: Ages, subject: Str) fails Refusal {
-  claim if succeeds { is_complete(rows, needed) }
-  claim if succeeds {
-    every row in rows { 0 <= row.ages.first <= row.ages.last <= max_age }
-  }
-
-  claim if succeeds {
-    every row in rows { row.rate >= 0 }
-  }
+  claim if succeeds { is_complete(rows, needed) and is_in_range(rows) }
 
   needed.check(subject)
   for row in rows {

@@ -45,10 +45,10 @@ pub fn Valuation.new(expected: [List<F64>], interest: Rate) -> Valuation fails R
 
   var payments = List<Francs>()
   for year in 0..years {
-    payments.push(sum_of(benefits, benefit => benefit.payments[year]))
+    payments.push(sum_of(benefits.map(benefit => benefit.payments[year])))
   }
 
-  Valuation { total: sum_of(benefits, benefit => benefit.value), payments, benefits }
+  Valuation { total: sum_of(benefits.map(benefit => benefit.value)), payments, benefits }
 }
 
 fn present_value(yearly: [F64], discount: F64) -> F64 {
@@ -61,12 +61,11 @@ fn rounded(francs: F64) -> Francs fails Refusal {
   Francs.from_float(francs, :half_up) else fail too_large()
 }
 
-fn sum_of(benefits: [BenefitValue], figure: pure fn(BenefitValue) -> Francs) -> Francs
-    fails Refusal {
-  claim if succeeds { result == benefits.sum(benefit => figure(benefit)) }
+fn sum_of(figures: [Francs]) -> Francs fails Refusal {
+  claim if succeeds { result == figures.sum() }
 
   var sum = Francs(0)
-  for benefit in benefits { sum = sum.checked_add(figure(benefit)) else fail too_large() }
+  for figure in figures { sum = sum.checked_add(figure) else fail too_large() }
   sum
 }
 
