@@ -3,7 +3,12 @@
 ## Open questions
 - **When in the year are pensions paid?** SPEC.md speaks only of yearly factors, so a year's payment
   is due whole at its start. Monthly instalments would be worth a little less.
-- **Is one interest rate enough?** There's one technical rate for all years, and no yield curve.
+- **Is one interest rate enough?** There's one technical rate for all years, with no yield curve, and
+  no growth of salaries or pensions apart from shares that vary by age.
+- **Do chances depend on more than state and age?** They don't here. For tables by sex or year of
+  birth, the caller compiles a basis for each group.
+- **Can one death bring both a spouse's pension and a sum that's due with or without a spouse?** Not in
+  the same year, since a death is one move, to one state. Such a sum needs a basis of its own.
 
 ## What must always hold
 1. The chances of leaving a state never add up to more than one at any age, not even in the last
@@ -12,4 +17,23 @@
 3. The rounded values of a member's benefits add up exactly to the reported total.
 4. A member's figures are what you'd get by following that member through the tables, year by year.
 5. A spouse is paid only after the member's death, only while alive, and by the spouse's own age.
-6. Bad input is refused with a reason. It never stops the batch job or changes another member's value.
+6. A bad table or member is refused with a reason. It never crashes the batch job or changes another
+   member's value.
+
+## Other rules
+- Each benefit's value and yearly payments are rounded to the centime, with halves going up, and the
+  totals are their sums. A value is discounted from the unrounded payments.
+- Payments are listed up to the last year in which one could be due, even if it rounds to zero.
+- A table may have ages beyond its state's. Repeats, negative rates and chances of leaving over one are
+  refused there too.
+- Two moves between the same states are two causes, and their chances add up.
+- A move can't lead back to its own state, or from a spouse's state to a member's. A `next` state has to
+  be the same person's.
+- Names are compared exactly. Amounts and shares can't be negative, and interest is more than -100%.
+- A known spouse dies independently of the member, and is neither divorced nor replaced.
+- If a spouse could be widowed at an age that their state lacks, that member is refused, and not the
+  assumptions. Someone who's already widowed is refused if they're given a spouse's age too.
+- A figure that doesn't fit in 64 bits of centimes is refused. Figures are good to about 13 digits, so
+  their centimes are only meaningful below some ten billion francs.
+- The sample batch job reads plain comma-separated lines, with no quoting. It names each refused member,
+  values the rest and exits with 1. It exits with 2 if it can't run at all.

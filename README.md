@@ -1,3 +1,89 @@
 # pensions
 
-A library for C programs that values promised pensions. SPEC.md says what it's for.
+A library for C programs that values promised pensions. It compiles life tables and benefit
+definitions into yearly factors once. For each member it then returns the expected payments by year
+and their value today, split by benefit, including what's paid to a surviving spouse. It reads and
+writes no files.
+
+## Build it and try it
+
+    stet release pensions.stet --lib c -o out
+    cc -O2 -iquote out hosts/c/batch.c out/libpensions.a -pthread -o out/batch
+    out/batch sample/tables.csv sample/members.csv
+
+That prints the values of a made-up fund. Add `--years` for the payments in each year.
+
+    member,old age,disability,spouse,total
+    Anna,214422.96,24017.75,49984.27,288424.98
+    Beat,526214.59,19325.21,130509.37,676049.17
+    Chiara,295748.33,180597.15,0.00,476345.48
+    Didier,509489.36,0.00,119268.79,628758.15
+    Erika,0.00,0.00,179366.72,179366.72
+
+Under those tables, 100,000 working members take under a second on one core.
+
+## Call it
+
+Start from [hosts/c/example.c](hosts/c/example.c), a whole caller in 40 lines.
+[hosts/c/batch.c](hosts/c/batch.c) has a fuller plan, and out/pensions.h documents the fields.
+
+| Function | Returns |
+|-|-|
+| `pensions_compile(&assumptions)` | A basis, which threads may share, or a refusal |
+| `pensions_Basis_value(&basis, &member)` | A valuation, or a refusal |
+| `pensions_explain(&refusal)` | A message, such as `state "retired" has no entry at age 57` |
+| `pensions_read_rate(text)`, `pensions_read_francs(text)` | The exact decimal, or none |
+
+Free a basis, valuation, refusal or message with its `pensions_drop_…` function. Rates are integers
+with 12 decimal places, and money is in centimes. Names in the assumptions have to be UTF-8, and each
+`kind` or `life` one of its constants. Breaking that aborts the process, unless the call is inside
+`pensions_TRY`.
+
+### Assumptions
+
+- A **state** has a name and a range of whole ages, within 0 to 150. It's either a member's or a
+  spouse's, and its tables go by that person's age. At its last age everyone has to leave, or else it
+  names a `next` state for the rest, as "working" names "retired".
+- A **move** gives the yearly chance of going from one state to another, or out of the fund. Whoever
+  makes no move stays. A move during one year decides the payment at the start of the next.
+- A **benefit** is a list of payments. Each is due in one state, at the start of each year, as a share
+  of one of the member's named **amounts**. For a lump sum, use a state that everyone leaves in a year.
+- A **table** of chances or shares is a list of rows, each for one age or a range. It needs every age of
+  its state, so zeros have to be written out.
+- **Interest** is one yearly rate, which may be negative.
+
+### Spouses
+
+A move from a member's state to a spouse's is the member's death. The member's `spouse` says who's left.
+
+| `spouse` | Meaning | Needs |
+|-|-|-|
+| `aged` | A spouse of that age today, who may die first | `spouses.life_table` |
+| `assumed` | The chance of a spouse, and their age, go by the member's age at death | `spouses.marriages` |
+| `nobody` | Nothing is paid in a spouse's state | |
+
+Someone who's already widowed is valued as a member in a spouse's state, with their own age and the
+amounts of the member who died.
+
+## What's proved
+
+- Accepted assumptions have no negative chance of a move, and the chances of leaving a state add up to
+  at most one at every age, in exact decimals. Assumptions of which that's true are never refused with
+  the reason `over_one`.
+- In accepted assumptions, each move and payment has exactly one entry for each age of its state. The
+  spouses' life table has one for each of its ages, and ends with a chance of one.
+- In accepted assumptions, no state ends with people who have nowhere to go, and no living person can
+  move into a state at an age that it lacks.
+- A member is only valued at an age that their state has.
+- The rounded values of the benefits add up exactly to the total, and so do each year's payments.
+
+## What's only tested
+
+- That sound assumptions and members are accepted.
+- The figures themselves, including a spouse's. They're worked out in 64-bit floats and rounded once.
+  Tests compare them with cases worked by hand, and on generated plans with a model that follows each
+  household year by year.
+- That the marriage table has no gaps, and that a spouse isn't widowed at an age that the state lacks.
+- That bad input is refused without stopping the caller. Indexes and sums that aren't proved are
+  checked at run time.
+- The C callers, and sharing a basis among threads.
