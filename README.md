@@ -67,13 +67,13 @@ amounts of the member who died.
 
 ## What's proved
 
-- Accepted assumptions have no negative chance of a move, and the chances of leaving a state add up to
-  at most one at every age, in exact decimals. Assumptions of which that's true are never refused with
-  the reason `over_one`.
+- Accepted assumptions have no move with a negative chance or an impossible age, and the chances of
+  leaving a state add up to at most one at every age, in exact decimals. Assumptions of which that's
+  true are never refused with the reason `over_one`.
 - In accepted assumptions, each move and payment has exactly one entry for each age of its state. The
   spouses' life table has one for each of its ages, and ends with a chance of one.
-- In accepted assumptions, no state ends with people who have nowhere to go, and no living person can
-  move into a state at an age that it lacks.
+- In accepted assumptions, no state ends with people who have nowhere to go, and nobody can move into
+  a state at an age that it lacks. That leaves out a spouse's first state, which is only tested.
 - A member is only valued at an age that their state has.
 - The rounded values of the benefits add up exactly to the total, and so do each year's payments.
 
