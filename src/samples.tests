@@ -67,3 +67,22 @@ pub fn plan_with_spouses() -> Assumptions {
   plan.benefits.push(Benefit { name: "spouse", payments: [flat("widowed", "pension", 0.6)] })
   plan
 }
+
+// The one state is "retired", which has the same chance of leaving at each age but its last. Each
+// share of the pension is a benefit.
+pub fn retirement(span: Ages, leaving: Rate, interest: Rate, shares: [Rate]) -> Assumptions {
+  var chances: List<Row> = [row(span.last, span.last, 1)]
+  if span.first < span.last { chances.push(row(span.first, span.last - 1, leaving)) }
+  Assumptions {
+    interest,
+    transitions: Transitions {
+      states: [State { name: "retired", ages: span }],
+      moves: [Move { from: "retired", to: none, chances }],
+    },
+    amounts: ["pension"],
+    benefits: shares.map(share => Benefit {
+      name: "{share}",
+      payments: [flat("retired", "pension", share)],
+    }),
+  }
+}

@@ -35,6 +35,14 @@ diff sample/values.csv "$work/out"
 batch 0 "" sample/tables.csv sample/members.csv --years
 grep -qx 'Didier,0,36000.00,0.00,0.00,36000.00' "$work/out"
 
+# A chance of 0.9669 of 14,250.00 is 13,778.325, and the half goes up.
+{
+  head -n 1 sample/members.csv
+  echo 'Half,retired,76,nobody,14250,0'
+} >"$work/half"
+batch 0 "" sample/tables.csv "$work/half" --years
+grep -qx 'Half,1,13778.33,0.00,0.00,13778.33' "$work/out"
+
 # Nobody is valued under tables with a gap, or with chances over one.
 sed 's/^death,70,/death,71,/' sample/tables.csv >"$work/gap"
 batch 2 "$work/gap: the move from \"retired\" to \"widowed\" has no entry at age 70" \
