@@ -1,10 +1,12 @@
 // Compares the library with a plain model, which compiles nothing and follows a household forward
-// through the tables, a year at a time.
+// through the tables, a year at a time, in exact fractions.
 
 import random
+import ./fraction { Fraction }
 import /pensions { Member, compile }
 import /src/assumptions { Assumptions, Benefit, Payment }
 import /src/refusal { Refusal }
+import /src/samples
 import /src/spouses { LifeTable, Marriage, Spouse, Spouses }
 import /src/states { Move, State, Transitions }
 import /src/tables { Ages, Rate, Row }
@@ -13,7 +15,7 @@ import /src/valuation { Francs }
 // The person who's in a state, and the spouse whom they'd leave.
 data Household { state: Text, age: Int, spouse: Spouse }
 
-type Chances = Map<Household, F64>
+type Chances = Map<Household, Fraction>
 
 fn look_up(rows: [Row], age: Int) -> Rate {
   (rows.first_where(row => row.ages.first <= age <= row.ages.last) else panic("no row")).rate
@@ -24,21 +26,25 @@ fn state_named(plan: Assumptions, name: Str) -> State {
 }
 
 // Adds to `next` the households that one becomes, a year later, by going to another state.
-fn arrive(edit next: Chances, plan: Assumptions, from: Household, to: Str, chance: F64) {
+fn arrive(edit next: Chances, plan: Assumptions, from: Household, to: Str, chance: Fraction) {
   is_death = state_named(plan, to).life != state_named(plan, from.state).life
   older = Household { state: to, age: from.age + 1, spouse: from.spouse }
   match from.spouse {
     :aged(age) => {
-      dies = F64(look_up((plan.spouses.life_table else panic("no table")).deaths, age))
+      dies = look_up((plan.spouses.life_table else panic("no table")).deaths, age)
       if is_death {
         add(
           edit next,
           Household { state: to, age: age + 1, spouse: :nobody },
-          chance * (1.0 - dies),
+          chance.times(Fraction.of_rate(1 - dies)),
         )
       } else {
-        add(edit next, Household { ..older, spouse: :aged(age + 1) }, chance * (1.0 - dies))
-        add(edit next, Household { ..older, spouse: :nobody }, chance * dies)
+        add(
+          edit next,
+          Household { ..older, spouse: :aged(age + 1) },
+          chance.times(Fraction.of_rate(1 - dies)),
+        )
+        add(edit next, Household { ..older, spouse: :nobody }, chance.times(Fraction.of_rate(dies)))
       }
     }
     :assumed if is_death => {
@@ -46,14 +52,16 @@ fn arrive(edit next: Chances, plan: Assumptions, from: Household, to: Str, chanc
         row => row.ages.first <= from.age <= row.ages.last
       ) else panic("no marriage")
       widow = Household { state: to, age: older.age + marriage.age_difference, spouse: :nobody }
-      add(edit next, widow, chance * F64(marriage.chance))
+      add(edit next, widow, chance.times(Fraction.of_rate(marriage.chance)))
     }
     else => if not is_death { add(edit next, older, chance) }
   }
 }
 
-fn add(edit chances: Chances, household: Household, chance: F64) {
-  if chance > 0.0 { chances.get_or_insert(household, 0.0) += chance }
+fn add(edit chances: Chances, household: Household, chance: Fraction) {
+  if not chance.is_positive() { return }
+  edit sum = chances.get_or_insert(household, Fraction(0))
+  sum = sum.plus(chance)
 }
 
 fn a_year_later(plan: Assumptions, now: Chances) -> Chances {
@@ -64,55 +72,80 @@ fn a_year_later(plan: Assumptions, now: Chances) -> Chances {
       if move.from != household.state { continue }
       moving = look_up(move.chances, household.age)
       staying -= moving
-      if move.to is some(to) { arrive(edit next, plan, household, to, chance * F64(moving)) }
+      if move.to is some(to) {
+        arrive(edit next, plan, household, to, chance.times(Fraction.of_rate(moving)))
+      }
     }
 
     state = state_named(plan, household.state)
     to = if household.age == state.ages.last { state.next else state.name } else { state.name }
-    arrive(edit next, plan, household, to, chance * F64(staying))
+    arrive(edit next, plan, household, to, chance.times(Fraction.of_rate(staying)))
   }
 
   next
 }
 
-fn due(plan: Assumptions, member: Member, benefit: Benefit, now: Chances) -> F64 {
-  var sum = 0.0
+fn due(plan: Assumptions, member: Member, benefit: Benefit, now: Chances) -> Fraction {
+  var sum = Fraction(0)
   for household, chance in now {
     for payment in benefit.payments {
       if payment.state != household.state { continue }
       amount = member.amounts[plan.amounts.find(payment.amount) else panic("no amount")]
-      sum += chance * F64(amount) * F64(look_up(payment.shares, household.age))
+      share = Fraction.of_rate(look_up(payment.shares, household.age))
+      sum = sum.plus(chance.times(share).times(Fraction.of_francs(amount)))
     }
   }
 
   sum
 }
 
-// A reported figure is within half a centime, give or take the floats' own error.
-const tolerance = 0.005001
+// One benefit's unrounded figures.
+data Figures { payments: List<Fraction>, value: Fraction }
+
+fn modeled(plan: Assumptions, member: Member) -> List<Figures> {
+  household = Household { state: member.state.utf8_lossy(), age: member.age, spouse: member.spouse }
+  var now: Chances = Map.of_pairs([(household, Fraction(1))]), years = List<Chances>()
+  while not now.is_empty() {
+    years.push(now)
+    now = a_year_later(plan, now)
+  }
+
+  growth = Fraction(1).plus(Fraction.of_rate(plan.interest))
+  plan.benefits.map(benefit => {
+    payments = years.map(chances => due(plan, member, benefit, chances))
+
+    // The value is the sum that would grow to as much as the payments do, if they were all saved.
+    var saved = Fraction(0), from_one_franc = Fraction(1)
+    for paid in payments {
+      saved = saved.plus(paid).times(growth)
+      from_one_franc = from_one_franc.times(growth)
+    }
+
+    Figures { payments, value: saved.over(from_one_franc) }
+  })
+}
+
+fn expect_rounded(reported: Francs, exact: Fraction) {
+  // What's short of a half by less than a part in ten million million may go either way.
+  centimes = exact.times(Fraction(100))
+  raised = centimes.plus(centimes.over(Fraction(10_000_000_000_000)))
+  least = centimes.plus(Fraction(1, 2)).to_int(:floor) else panic("too large")
+  most = raised.minus(Fraction(1, 2)).to_int(:ceiling) else panic("too large")
+  expect least <= reported.units <= most
+}
 
 fn expect_as_modeled(plan: Assumptions, member: Member) {
   valuation = compile(plan).value(member)
-  var now: Chances = Map(), values = List.filled(plan.benefits.size, 0.0), year = 0
-  now[Household { state: member.state.utf8_lossy(), age: member.age, spouse: member.spouse }] = 1.0
-  while not now.is_empty() {
-    for at, benefit in plan.benefits {
-      paid = due(plan, member, benefit, now)
-      values[at] += paid / (1.0 + F64(plan.interest)).pow(F64(year))
+  for at, figures in modeled(plan, member) {
+    expect valuation.payments.size <= figures.payments.size
+    expect_rounded(valuation.benefits[at].value, figures.value)
+    for year, paid in figures.payments {
       if valuation.benefits[at].payments.get(year) is some(reported) {
-        expect (F64(reported) - paid).abs() <= tolerance
+        expect_rounded(reported, paid)
       } else {
-        expect paid == 0.0
+        expect not paid.is_positive()
       }
     }
-
-    now = a_year_later(plan, now)
-    year += 1
-  }
-
-  expect valuation.payments.size <= year
-  for at, value in values {
-    expect (F64(valuation.benefits[at].value) - value).abs() <= tolerance
   }
 }
 
@@ -209,18 +242,98 @@ fn any_age(edit rng: random.Rng, ages: Ages) -> Int {
   ages.first + rng.below(ages.last - ages.first + 1)
 }
 
+fn any_member(edit rng: random.Rng, plan: Assumptions, state: State) -> Member {
+  spouses = [Spouse.nobody, :assumed, :aged(any_age(edit rng, married))]
+  Member {
+    state: state.name.bytes,
+    age: any_age(edit rng, state.ages),
+    spouse: spouses[rng.below(if state.life == :member { 3 } else { 2 })],
+    amounts: plan.amounts.map(_ => Francs.units(rng.below(50_000_000))),
+  }
+}
+
 test "every figure agrees with following the household year by year" (seed: u32) {
   var rng = random.new(seed)
   plan = any_plan(edit rng)
   for state in plan.transitions.states {
-    spouses = [Spouse.nobody, :assumed, :aged(any_age(edit rng, married))]
-    expect_as_modeled(plan, Member {
-      state: state.name.bytes,
-      age: any_age(edit rng, state.ages),
-      spouse: spouses[rng.below(if state.life == :member { 3 } else { 2 })],
-      amounts: List.filled_by(2, _ => Francs.units(rng.below(50_000_000))),
-    })
+    expect_as_modeled(plan, any_member(edit rng, plan, state))
   }
+}
+
+// Pays a share of one centime in every state, which moves each figure by very fine steps.
+fn top_up(plan: Assumptions, share: Rate) -> List<Payment> {
+  plan.transitions.states.map(state => samples.flat(state.name, "centime", share))
+}
+
+// The least share of a top-up that takes a figure to the next half centime, and the greatest with
+// which it still has to go down. One that's negative or too large for a Rate is left out.
+fn shares_around_half(figure: Fraction, whole_top_up: Fraction) -> List<Rate> {
+  if not whole_top_up.is_positive() { return [] }
+  centimes = figure.times(Fraction(100)).to_int(:half_up) else panic("too large")
+  half = Fraction(2 * centimes + 1, 200)
+  short = half.times(Fraction(10_000_000_000_000, 10_000_000_000_001))
+  step = whole_top_up.times(Fraction.of_rate(Rate.units(1)))
+  [half.minus(figure).over(step).to_int(:ceiling), short.minus(figure).over(step).to_int(:floor)]
+    .filter_map(steps => Rate.units(try steps))
+    .filter(share => share >= 0)
+}
+
+// A drawn figure is hardly ever near a half. So this tops up copies of the first benefit until its
+// value, or one year's payment, is as close to each side of a half as the rule reaches.
+fn expect_halves_as_modeled(edit rng: random.Rng, take plan: Assumptions, take member: Member) {
+  plan.amounts.push("centime")
+  member.amounts.push(0.01)
+  benefit = copy plan.benefits[0]
+  plan.benefits = [benefit, Benefit { name: "top-up", payments: top_up(plan, 1) }]
+  [base, extra] = modeled(plan, member) else panic("the plan has two benefits")
+
+  year = rng.below(base.payments.size)
+  shares = shares_around_half(base.value, extra.value)
+    + shares_around_half(base.payments[year], extra.payments[year])
+  expect not shares.is_empty()
+  plan.benefits = List.filled_by(shares.size, i => Benefit {
+    name: "benefit {i}",
+    payments: benefit.payments + top_up(plan, shares[i]),
+  })
+
+  expect_as_modeled(plan, member)
+}
+
+test "any figure goes up on half a centime, and down just short of it" (seed: u32) {
+  var rng = random.new(seed)
+  plan = any_plan(edit rng)
+  member = any_member(edit rng, plan, plan.transitions.states[0])
+  expect_halves_as_modeled(edit rng, plan, member)
+}
+
+fn new_pensioner(edit rng: random.Rng, plan: Assumptions) -> Member {
+  state = plan.transitions.states[0]
+  Member { ..any_member(edit rng, plan, state), age: state.ages.first, spouse: :nobody }
+}
+
+test "halves are rounded rightly after 150 years" {
+  var rng = random.new(each(0..8))
+  leaving = any_rate(edit rng, 0.01)
+  interest = any_rate(edit rng, 0.06) - 0.03
+  plan = samples.retirement(Ages { first: 0, last: 150 }, leaving, interest, shares: [0.7])
+  member = new_pensioner(edit rng, plan)
+  expect_halves_as_modeled(edit rng, plan, member)
+}
+
+test "halves are rounded rightly when interest is close to -100%" (seed: u32) {
+  var rng = random.new(seed)
+  growth = Rate.units(1 + rng.below(10.pow(rng.below(12))))
+  plan = samples.retirement(retired, leaving: 1 - growth, interest: growth - 1, shares: [0.7])
+  member = new_pensioner(edit rng, plan)
+  expect_halves_as_modeled(edit rng, plan, member)
+}
+
+test "halves are rounded rightly in a benefit of 10,000 payments" {
+  var rng = random.new(each(0..4))
+  var plan = samples.retirement(Ages { first: 64, last: 64 }, leaving: 1, interest: 0, shares: [1])
+  plan.benefits[0].payments = List.filled(10_000, samples.flat("retired", "pension", 0.00007))
+  member = new_pensioner(edit rng, plan)
+  expect_halves_as_modeled(edit rng, plan, member)
 }
 
 // Puts a mistake in one place. Whatever it is, the library has to refuse it or get the answer
