@@ -1,0 +1,54 @@
+// Floats that keep track of what rounding takes from them.
+//
+// A figure can be the result of thousands of products and sums. In plain floats, their errors add
+// up to enough that half a centime can't be told from a figure that's below it.
+
+import ./tables { Rate }
+
+// Stands for `estimate + correction`. After n steps, a plain float can be off by n parts in 10^16,
+// and this by about the square of that. That relies on no number being negative, so that nothing
+// cancels. Like a float, it loses numbers below about 1e-300.
+pub type Precise { estimate: F64, correction: F64 = 0.0 }
+
+pub const zero = Precise { estimate: 0.0 }
+pub const one = Precise { estimate: 1.0 }
+
+pub fn Precise.of_rate(rate: Rate) -> Precise { Precise.ratio(rate.units, Rate(1).units) }
+
+pub fn Precise.ratio(numerator: i128, denominator: i128) -> Precise {
+  require numerator >= 0, denominator > 0
+
+  top = whole(numerator)
+  bottom = whole(denominator)
+  estimate = top.estimate / bottom.estimate
+  remainder = bottom.estimate.mul_add(-estimate, top.estimate)
+    + bottom.correction.mul_add(-estimate, top.correction)
+  Precise { estimate, correction: remainder / bottom.estimate }
+}
+
+pub fn Precise.plus(self, other: Precise) -> Precise {
+  // This is Knuth's two-sum, in which `lost` is exact.
+  estimate = @estimate + other.estimate
+  added = estimate - @estimate
+  lost = (@estimate - (estimate - added)) + (other.estimate - added)
+  Precise { estimate, correction: lost + (@correction + other.correction) }
+}
+
+pub fn Precise.times(self, other: Precise) -> Precise {
+  // mul_add doesn't round its product, so `lost` is exact.
+  estimate = @estimate * other.estimate
+  lost = @estimate.mul_add(other.estimate, -estimate)
+  correction = @estimate.mul_add(other.correction, @correction.mul_add(other.estimate, lost))
+  Precise { estimate, correction }
+}
+
+pub fn Precise.is_zero(self) -> Bool { @estimate == 0.0 }
+
+// Returns the nearest float, which isn't finite if the number is too large for one.
+pub fn Precise.float(self) -> F64 { @estimate + @correction }
+
+// A number of over 53 bits doesn't fit in a float, but each of these two parts does, up to 85 bits.
+fn whole(number: i128) -> Precise {
+  low = number % (1 << 32)
+  Precise { estimate: F64(number - low) }.plus(Precise { estimate: F64(low) })
+}
