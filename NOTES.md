@@ -9,20 +9,24 @@
   birth, the caller compiles a basis for each group.
 - **Can one death bring both a spouse's pension and a sum that's due with or without a spouse?** Not in
   the same year, since a death is one move, to one state. Such a sum needs a basis of its own.
+- **Does anyone need interest below -85%?** A chance below about 1e-300 counts as zero. Only such a rate
+  could make it matter to a value, which would then be too low. Keeping those chances would make every
+  fund take about half as long again, and refuse some members who are valued now.
 
 ## What must always hold
 1. The chances of leaving a state never add up to more than one at any age, not even in the last
    decimal place. Chances that add up to exactly one aren't refused for that.
 2. A missing age is never filled in, and nobody drops out of a valuation because a table ran out.
-3. The rounded values of a member's benefits add up exactly to the reported total.
+3. The rounded values of a member's benefits add up exactly to the reported total, and so do each
+   year's payments.
 4. A member's figures are what you'd get by following that member through the tables, year by year.
 5. A spouse is paid only after the member's death, only while alive, and by the spouse's own age.
 6. A bad table or member is refused with a reason. It never crashes the batch job or changes another
    member's value.
+7. Within the two limits in README.md, every benefit's payment and value is the exact figure rounded to
+   the nearest centime, with halves going up.
 
 ## Other rules
-- Each benefit's value and yearly payments are rounded to the centime, with halves going up, and the
-  totals are their sums. A value is discounted from the unrounded payments.
 - Payments are listed up to the last year in which one could be due, even if it rounds to zero.
 - A table may have ages beyond its state's. Repeats, negative rates and chances of leaving over one are
   refused there too.
@@ -33,7 +37,7 @@
 - A known spouse dies independently of the member, and is neither divorced nor replaced.
 - If a spouse could be widowed at an age that their state lacks, that member is refused, and not the
   assumptions. Someone who's already widowed is refused if they're given a spouse's age too.
-- A figure that doesn't fit in 64 bits of centimes is refused. Figures are good to about 13 digits, so
-  their centimes are only meaningful below some ten billion francs.
+- A figure that doesn't fit in 64 bits of centimes is refused. From ten billion francs on, figures are
+  good to about 15 digits.
 - The sample batch job reads plain comma-separated lines, with no quoting. It names each refused member,
   values the rest and exits with 1. It exits with 2 if it can't run at all.

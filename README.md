@@ -65,6 +65,18 @@ A move from a member's state to a spouse's is the member's death. The member's `
 Someone who's already widowed is valued as a member in a spouse's state, with their own age and the
 amounts of the member who died.
 
+### Rounding
+
+Each benefit's payments and value are the exact figures, as worked out from the decimals given,
+rounded to the nearest centime. Halves go up, so 70% of 36,580.95 is 25,606.67. There are two limits:
+
+- This holds for figures below ten billion francs.
+- A figure that falls short of the half by less than one part in ten million million (10^13) of
+  itself may go either way.
+
+A value is discounted from the unrounded payments, and totals are sums of rounded figures. For
+interest below -85%, see the open question in [NOTES.md](NOTES.md).
+
 ## What's proved
 
 - Accepted assumptions have no move with a negative chance or an impossible age, and the chances of
@@ -80,9 +92,10 @@ amounts of the member who died.
 ## What's only tested
 
 - That sound assumptions and members are accepted.
-- The figures themselves, including a spouse's. They're worked out in 64-bit floats and rounded once.
-  Tests compare them with cases worked by hand, and on generated plans with a model that follows each
-  household year by year.
+- The figures themselves, including a spouse's, and their rounding. They're worked out in pairs of
+  64-bit floats. Tests compare them with cases worked by hand, and on generated plans with a model
+  that follows each household year by year in exact fractions. That includes figures that are put on
+  half a centime, and just short of it.
 - That the marriage table has no gaps, and that a spouse isn't widowed at an age that the state lacks.
 - That bad input is refused without stopping the caller. Indexes and sums that aren't proved are
   checked at run time.

@@ -3,6 +3,7 @@
 import ./src/assumptions { Assumptions }
 import ./src/factors { FactorTable, Factors, Yearly, add_scaled }
 import ./src/names
+import ./src/precise { Precise }
 import ./src/refusal { Refusal }
 import ./src/spouses { Spouse, SurvivorTable }
 import ./src/states { State }
@@ -106,10 +107,10 @@ fn Basis.with_survivor(self, own: Factors, member: Member) -> Factors fails Refu
   var both = own
   for position, state in @assumptions.transitions.states {
     for year, death in own.deaths[position] {
-      if death == 0.0 { continue }
+      if death.is_zero() { continue }
       survivor = @survivors.after_death(member.spouse, member.age, year) else continue
       state.check_age(survivor.age)
-      both.add_later(@factors.at(position, survivor.age), death * survivor.chance, year + 1)
+      both.add_later(@factors.at(position, survivor.age), death.times(survivor.chance), year + 1)
     }
   }
 
@@ -126,7 +127,7 @@ fn Basis.expected_payments(self, factors: Factors, amounts: [Francs]) -> List<Ye
     var expected: Yearly = []
     for payment in benefit.payments {
       amount = amounts[@assumptions.amount_position(payment.amount)]
-      add_scaled(edit expected, factors.payments[next], F64(amount))
+      add_scaled(edit expected, factors.payments[next], Precise.ratio(amount.units, 100))
       next += 1
     }
 

@@ -1,12 +1,13 @@
 // Compiles assumptions into yearly factors, which don't depend on any member's amounts.
 
 import ./assumptions { Assumptions, Payment }
+import ./precise { Precise }
 import ./refusal { Refusal }
 import ./states { State, Transitions }
 import ./tables { max_age, rate_at }
 
 // A number for each year from now, where year 0 starts today. It's zero after its last item.
-pub type Yearly = List<F64>
+pub type Yearly = List<Precise>
 
 // What's expected for someone who's in one state, at one age.
 pub data Factors {
@@ -39,9 +40,9 @@ pub fn FactorTable.new(assumptions: Assumptions) -> FactorTable fails Refusal {
 
       for (to, chance) in assumptions.transitions.destinations(state, age) {
         if states[to].life == state.life {
-          factors.add_later(compiled.at(to, age + 1), F64(chance), delay: 1)
+          factors.add_later(compiled.at(to, age + 1), Precise.of_rate(chance), delay: 1)
         } else {
-          add_scaled(edit factors.deaths[to], [1.0], F64(chance))
+          add_scaled(edit factors.deaths[to], [precise.one], Precise.of_rate(chance))
         }
       }
 
@@ -57,22 +58,24 @@ pub fn FactorTable.at(self, state: Size, age: Int) -> read Factors {
 }
 
 // Adds what's expected from a state that's reached with this chance, `delay` years from now.
-pub fn Factors.add_later(edit self, later: Factors, chance: F64, delay: Size) {
+pub fn Factors.add_later(edit self, later: Factors, chance: Precise, delay: Size) {
   for at, yearly in later.payments { add_scaled(edit @payments[at], yearly, chance, delay) }
   for at, yearly in later.deaths { add_scaled(edit @deaths[at], yearly, chance, delay) }
 }
 
 // Adds `scale` times each number of `part` to the year of `sum` that's `delay` years later.
-pub fn add_scaled(edit sum: Yearly, part: [F64], scale: F64, delay: Size = 0) {
+pub fn add_scaled(edit sum: Yearly, part: [Precise], scale: Precise, delay: Size = 0) {
   // Years in which nothing is expected shouldn't make the sum longer.
-  if part.is_empty() or scale == 0.0 { return }
+  if part.is_empty() or scale.is_zero() { return }
 
-  sum.grow_to(delay + part.size, 0.0)
-  for year, number in part { sum[delay + year] += scale * number }
+  sum.grow_to(delay + part.size, precise.zero)
+  for year, number in part {
+    sum[delay + year] = sum[delay + year].plus(scale.times(number))
+  }
 }
 
 fn due_now(payment: Payment, state: State, age: Int) -> Yearly {
   if payment.state != state.name { return [] }
   share = rate_at(payment.shares, age) else panic("a checked payment has every age of its state")
-  if share == 0 { [] } else { [F64(share)] }
+  if share == 0 { [] } else { [Precise.of_rate(share)] }
 }

@@ -8,7 +8,9 @@ const retired = 2
 fn shown(plan: Assumptions, state: Size, age: Int) -> Text {
   compiled = FactorTable.new(plan)
   compiled.at(state, age).payments
-    .map(yearly => yearly.map(factor => factor.to_fixed(6).without_trailing_zeros()).join(" "))
+    .map(
+      yearly => yearly.map(factor => factor.float().to_fixed(6).without_trailing_zeros()).join(" ")
+    )
     .join(" | ")
 }
 

@@ -1,6 +1,7 @@
 // Whom a member leaves behind.
 
 import ./factors { Yearly, add_scaled }
+import ./precise { Precise }
 import ./refusal { Refusal }
 import ./states { Transitions }
 import ./tables { Ages, Rate, Row, check_table, is_complete, max_age, rate_at }
@@ -92,7 +93,7 @@ fn check_chances(rows: [Row], needed: Ages, subject: Str) fails Refusal {
 }
 
 // The chance that a spouse is alive at the end of the year of a member's death, and their age then.
-pub data Survivor { chance: F64, age: Int }
+pub data Survivor { chance: Precise, age: Int }
 
 pub type SurvivorTable {
   // By a spouse's age today, the chance of being alive at the start of each year.
@@ -107,7 +108,7 @@ pub fn SurvivorTable.new(spouses: Spouses) -> SurvivorTable {
   for marriage in spouses.marriages {
     for age in marriage.ages.first..=marriage.ages.last {
       assumed[age] = Survivor {
-        chance: F64(marriage.chance),
+        chance: Precise.of_rate(marriage.chance),
         age: age + marriage.age_difference + 1,
       }
     }
@@ -136,7 +137,7 @@ pub fn SurvivorTable.after_death(self, spouse: Spouse, member_age: Int, year: Si
     :assumed => {
       survivor = @assumed.get(member_age + year)
         else panic("a checked marriage table has every age at which a spouse may be left")
-      if survivor.chance > 0.0 { survivor } else { none }
+      if survivor.chance.is_zero() { none } else { survivor }
     }
     :nobody => none
     :aged(age) => {
@@ -150,8 +151,8 @@ fn LifeTable.survival(self) -> Map<Int, Yearly> {
   var by_age = Map<Int, Yearly>(), from_next_age: Yearly = []
   for age in reverse @ages.first..=@ages.last {
     death = rate_at(@deaths, age) else panic("a checked life table has all of its ages")
-    var alive: Yearly = [1.0]
-    add_scaled(edit alive, from_next_age, F64(1 - death), delay: 1)
+    var alive: Yearly = [precise.one]
+    add_scaled(edit alive, from_next_age, Precise.of_rate(1 - death), delay: 1)
     by_age[age] = alive
     from_next_age = alive
   }

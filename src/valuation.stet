@@ -1,6 +1,7 @@
 // Discounts expected payments, and rounds them for reporting. This is the only place that rounds
 // money.
 
+import ./precise { Precise }
 import ./refusal { Refusal }
 import ./tables { Rate }
 
@@ -31,11 +32,11 @@ pub spec fn Valuation.adds_up(self) -> Bool {
 
 // Takes each benefit's unrounded payments by year. The totals are sums of rounded figures, so that
 // adding a benefit never moves a centime into or out of another.
-pub fn Valuation.new(expected: [List<F64>], interest: Rate) -> Valuation fails Refusal {
+pub fn Valuation.new(expected: [List<Precise>], interest: Rate) -> Valuation fails Refusal {
   claim if succeeds { result.adds_up() and result.benefits.size == expected.size }
 
   years = expected.map(yearly => yearly.size).max() else 0
-  discount = 1.0 / (1.0 + F64(interest))
+  discount = Precise.ratio(Rate(1).units, i128(Rate(1).units) + interest.units)
   var benefits = List<BenefitValue>()
   for yearly in expected {
     var payments = yearly.map(paid => rounded(paid))
@@ -51,13 +52,27 @@ pub fn Valuation.new(expected: [List<F64>], interest: Rate) -> Valuation fails R
   Valuation { total: sum_of(benefits.map(benefit => benefit.value)), payments, benefits }
 }
 
-fn present_value(yearly: [F64], discount: F64) -> F64 {
-  var value = 0.0
-  for paid in reverse yearly { value = paid + discount * value }
+fn present_value(yearly: [Precise], discount: Precise) -> Precise {
+  var value = precise.zero
+  for paid in reverse yearly { value = paid.plus(discount.times(value)) }
   value
 }
 
-fn rounded(francs: F64) -> Francs fails Refusal {
+// A figure that's exactly on half a centime can come out a few parts in 10^16 short of it, since it
+// ends as one float. It's raised by more than that, and by less than the part in 10^13 that
+// README.md allows.
+const half_margin = 1e-15
+
+// Figures from here on aren't raised, since the margin would grow to whole centimes.
+const exact_below = 1e10
+
+fn rounded(figure: Precise) -> Francs fails Refusal {
+  francs = figure.float()
+  if francs < exact_below {
+    centimes = francs * 100.0 * (1.0 + half_margin)
+    return Francs.units(centimes.round().to_int() else panic("ten billion francs fit"))
+  }
+
   Francs.from_float(francs, :half_up) else fail too_large()
 }
 

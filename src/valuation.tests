@@ -1,36 +1,47 @@
+// Takes each float as the decimal that it's written as.
+fn valued(expected: [List<F64>], interest: Rate) -> Valuation {
+  Valuation.new(expected.map(yearly => yearly.map(paid => as_written(paid))), interest)
+}
+
+fn as_written(francs: F64) -> Precise {
+  (digits, exponent) = francs.decimal_digits() else panic("not finite")
+  scale = 10.pow(exponent.abs())
+  if exponent < 0 { Precise.ratio(digits, scale) } else { Precise.ratio(digits * scale, 1) }
+}
+
 test "the total is the sum of the rounded values, and not the rounded sum" {
-  valuation = Valuation.new([[0.334], [0.334], [0.334]], 0)
+  valuation = valued([[0.334], [0.334], [0.334]], 0)
   expect valuation.benefits.map(benefit => benefit.value) == [0.33, 0.33, 0.33]
   expect valuation.total == 0.99 and valuation.payments == [0.99]
 }
 
 test "half a centime rounds up" {
-  expect Valuation.new([[0.125, 1.005, 1.0049]], 0).payments == [0.13, 1.01, 1.00]
+  expect valued([[0.125, 1.005, 1.0049]], 0).payments == [0.13, 1.01, 1.00]
 }
 
 test "a value comes from the unrounded payments" {
-  valuation = Valuation.new([[0.004, 0.004, 0.004]], 0)
+  valuation = valued([[0.004, 0.004, 0.004]], 0)
   expect valuation.payments == [0, 0, 0] and valuation.total == 0.01
 }
 
 test "the first year isn't discounted, and the others are" {
-  expect Valuation.new([[100.0, 100.0, 100.0]], 0.25).total == 244
-  expect Valuation.new([[100.0, 100.0, 100.0]], -0.5).total == 700
+  expect valued([[100.0, 100.0, 100.0]], 0.25).total == 244
+  expect valued([[100.0, 100.0, 100.0]], -0.5).total == 700
 }
 
 test "every benefit has the same years" {
-  valuation = Valuation.new([[1.0], [], [0.0, 2.0]], 0)
+  valuation = valued([[1.0], [], [0.0, 2.0]], 0)
   expect valuation.benefits.map(benefit => benefit.payments) == [[1, 0], [0, 0], [0, 2]]
 }
 
 test "no benefits are worth nothing" {
-  expect Valuation.new([], 0) == Valuation { total: 0, payments: [], benefits: [] }
+  expect valued([], 0) == Valuation { total: 0, payments: [], benefits: [] }
 }
 
 test "a payment, a value or a total that doesn't fit is refused" {
-  expect Valuation.new([[0.0, 1e17]], 9) fails Refusal { reason: :too_large, .. }
-  expect Valuation.new([[5e16, 5e16]], 0) fails Refusal { reason: :too_large, .. }
-  expect Valuation.new([[5e16], [0.0, 5e16]], 0) fails Refusal { reason: :too_large, .. }
-  expect Valuation.new([[0.0, 5e16], [0.0, 5e16]], 9) fails Refusal { reason: :too_large, .. }
-  expect Valuation.new([List.filled(150, 1.0)], -0.999999) fails Refusal { reason: :too_large, .. }
+  expect valued([[0.0, 1e17]], 9) fails Refusal { reason: :too_large, .. }
+  expect valued([[5e16, 5e16]], 0) fails Refusal { reason: :too_large, .. }
+  expect valued([[5e16], [0.0, 5e16]], 0) fails Refusal { reason: :too_large, .. }
+  expect valued([[0.0, 5e16], [0.0, 5e16]], 9) fails Refusal { reason: :too_large, .. }
+  expect valued([List.filled(150, 1.0)], -0.999999) fails Refusal { reason: :too_large, .. }
 }

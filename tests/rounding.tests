@@ -2,6 +2,7 @@
 
 import /pensions { Member, compile }
 import /src/assumptions { Assumptions }
+import /src/refusal { Refusal }
 import /src/samples { ages, retirement, row }
 import /src/spouses { LifeTable, Marriage, Spouse, Spouses }
 import /src/states { Move, State }
@@ -35,6 +36,15 @@ test "less than half a centime goes down" {
 test "the whole of a very large amount gains no centime" {
   amount = each(Francs(10_000_000_000), 1_000_000_000_000, 90_000_000_000_000_000)
   expect paid_once(1, amount) == amount
+}
+
+test "a figure at the very top of 64 bits is refused" {
+  expect paid_once(1, Francs.units(Int.max_value())) fails Refusal { reason: :too_large, .. }
+}
+
+test "the highest interest rate is accepted" {
+  plan = retirement(ages(76, 77), leaving: 0, interest: Rate.units(Int.max_value()), shares: [1])
+  expect value_of(plan, 1_000_000).total == 1_000_000.11
 }
 
 test "none of 5,000 salaries, five centimes apart, is a centime off" {
