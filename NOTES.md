@@ -30,6 +30,7 @@
 - Payments are listed up to the last year in which one could be due, even if it rounds to zero.
 - A table may have ages beyond its state's. Repeats, negative rates and chances of leaving over one are
   refused there too.
+- A marriage table that no move uses needs no particular age, but is checked like any other.
 - Two moves between the same states are two causes, and their chances add up.
 - A move can't lead back to its own state, or from a spouse's state to a member's. A `next` state has to
   be the same person's.

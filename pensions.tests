@@ -1,4 +1,5 @@
-import ./src/samples { flat, plan_with_spouses, small_plan }
+import ./src/samples { ages, flat, plan_with_spouses, retirement, small_plan }
+import ./src/spouses { Marriage }
 
 // Has a pension of 1,000 and a salary of 4,000.
 fn someone(state: Str, age: Int) -> Member {
@@ -107,6 +108,34 @@ test "an assumed spouse needs an age that the state has, unless there's no chanc
   expect verdict(plan, pensioner_with(:assumed)) == `state "widowed" has no entry at age 54`
   plan.spouses.marriages[1].chance = 0
   expect verdict(plan, pensioner_with(:assumed)) == "1699.52"
+}
+
+// Everyone leaves the fund at 64, so no move needs the marriage table, whose rows are all for 64.
+fn verdict_on_unused_marriages(chances: [Rate]) -> Text {
+  var plan = retirement(ages(64, 64), leaving: 1, interest: 0, shares: [1])
+  plan.spouses.marriages =
+    chances.map(chance => Marriage { ages: ages(64, 64), chance, age_difference: 0 })
+  verdict(plan, Member { ..someone("retired", 64), spouse: :assumed, amounts: [1000] })
+}
+
+test verdict_on_unused_marriages {
+  [-0.1]           => "the marriage table is negative at age 64"
+  [2]              => "the marriage table has a chance of more than one at age 64"
+  [1.000000000001] => "the marriage table has a chance of more than one at age 64"
+  [0.5, 0.5]       => "the marriage table has more than one entry at age 64"
+  [0]              => "1000.00"
+  [1]              => "1000.00"
+}
+
+test "a marriage table that no move uses needs no particular age" {
+  var plan = small_plan()
+  plan.spouses.marriages = [ages(20, 30), ages(90, 150)].map(span => Marriage {
+    ages: span,
+    chance: 0.5,
+    age_difference: 0,
+  })
+
+  expect verdict(plan, pensioner_with(:assumed)) == "1400.00"
 }
 
 test read_rate {

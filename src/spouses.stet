@@ -77,13 +77,17 @@ fn check_marriages(marriages: [Marriage], transitions: Transitions) fails Refusa
   for state in transitions.states {
     if transitions.may_leave_spouse(state) { check_chances(chances, state.ages, marriages_label) }
   }
+
+  // The table is compiled even if no state needs it.
+  check_chances(chances, needed: none, marriages_label)
 }
 
-fn check_chances(rows: [Row], needed: Ages, subject: Str) fails Refusal {
+fn check_chances(rows: [Row], needed: Ages?, subject: Str) fails Refusal {
   claim if succeeds {
-    is_complete(rows, needed) and every row in rows { 0 <= row.rate <= 1 }
+    every row in rows { 0 <= row.rate <= 1 }
   }
 
+  claim if succeeds and needed is some(ages) { is_complete(rows, ages) }
   claim never fails Refusal { reason: :over_one, .. }
 
   check_table(rows, needed, subject)

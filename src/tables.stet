@@ -39,10 +39,11 @@ pub spec fn is_in_range(rows: [Row]) -> Bool {
 
 // Refuses a table that leaves out a needed age, repeats any age or has a negative rate. It may have
 // more ages than are needed, so that several states can share one life table.
-pub fn check_table(rows: [Row], needed: Ages, subject: Str) fails Refusal {
-  claim if succeeds { is_complete(rows, needed) and is_in_range(rows) }
+pub fn check_table(rows: [Row], needed: Ages?, subject: Str) fails Refusal {
+  claim if succeeds { is_in_range(rows) }
+  claim if succeeds and needed is some(ages) { is_complete(rows, ages) }
 
-  needed.check(subject)
+  if needed is some(ages) { ages.check(subject) }
   for row in rows {
     row.ages.check(subject)
     if row.rate < 0 {
@@ -53,7 +54,9 @@ pub fn check_table(rows: [Row], needed: Ages, subject: Str) fails Refusal {
   for age in 0..=max_age {
     entries = rows.count(row => row.ages.has(age))
     if entries > 1 { fail Refusal { reason: :repeated_age, subject, age } }
-    if entries == 0 and needed.has(age) { fail Refusal { reason: :missing_age, subject, age } }
+    if entries == 0 and needed is some(ages) and ages.has(age) {
+      fail Refusal { reason: :missing_age, subject, age }
+    }
   }
 }
 
