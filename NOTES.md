@@ -9,9 +9,10 @@
   birth, the caller compiles a basis for each group.
 - **Can one death bring both a spouse's pension and a sum that's due with or without a spouse?** Not in
   the same year, since a death is one move, to one state. Such a sum needs a basis of its own.
-- **Does anyone need interest below -85%?** A chance below about 1e-300 counts as zero. Only such a rate
-  could make it matter to a value, which would then be too low. Keeping those chances would make every
-  fund take about half as long again, and refuse some members who are valued now.
+- **Does anyone need interest below -85%?** A chance below about 1e-300 loses its digits, or counts as
+  zero. Only such a rate could make it matter to a value, which could then be far too low or too high.
+  One that comes out negative is refused as too large. Keeping those chances would make every fund take
+  about half as long again, and refuse some members who are valued now.
 
 ## What must always hold
 1. The chances of leaving a state never add up to more than one at any age, not even in the last

@@ -67,10 +67,15 @@ const half_margin = 1e-15
 const exact_below = 1e10
 
 fn rounded(figure: Precise) -> Francs fails Refusal {
+  claim if succeeds { result >= 0 }
+
   francs = figure.float()
   if francs < exact_below {
     centimes = francs * 100.0 * (1.0 + half_margin)
-    return Francs.units(centimes.round().to_int() else panic("ten billion francs fit"))
+
+    // Interest near -100% can blow up the error in a chance that's too small for a float, until it
+    // outweighs the figure. That's the only way for one to come out negative.
+    return Francs.units(centimes.round().to_int(low: 0) else fail too_large())
   }
 
   Francs.from_float(francs, :half_up) else fail too_large()

@@ -47,6 +47,19 @@ test "the highest interest rate is accepted" {
   expect value_of(plan, 1_000_000).total == 1_000_000.11
 }
 
+test "a value that's outweighed by its own error is refused, and isn't negative" {
+  // The only payment has a chance of about 1e-333. These rates once gave -0.20, and a panic.
+  interest = each(Rate(-0.9943), -0.9972)
+  var plan = retirement(ages(0, 150), leaving: 0, interest, shares: [1])
+  plan.transitions.moves[0].chances = [
+    row(0, 124, 0.45),
+    row(125, 149, 0.999999999999),
+    row(150, 150, 1),
+  ]
+  plan.benefits[0].payments[0].shares = [row(0, 149, 0), row(150, 150, 1)]
+  expect value_of(plan, 1) fails Refusal { reason: :too_large, .. }
+}
+
 test "none of 5,000 salaries, five centimes apart, is a centime off" {
   salaries = List.filled_by(5000, i => Francs.units(3_650_000 + 5 * i))
   expect salaries.count(salary => paid_once(0.7, salary).units != (7 * salary.units + 5) / 10) == 0
