@@ -134,18 +134,22 @@ fn expect_rounded(reported: Francs, exact: Fraction) {
   expect least <= reported.units <= most
 }
 
+// Counts the years up to the last in which a payment could be due.
+fn years_due(benefits: [Figures]) -> Int {
+  last =
+    benefits.filter_map(figures => figures.payments.find_last_where(paid => paid.is_positive()))
+  (last.max() else -1) + 1
+}
+
 fn expect_as_modeled(plan: Assumptions, member: Member) {
   valuation = compile(plan).value(member)
-  for at, figures in modeled(plan, member) {
-    expect valuation.payments.size <= figures.payments.size
-    expect_rounded(valuation.benefits[at].value, figures.value)
-    for year, paid in figures.payments {
-      if valuation.benefits[at].payments.get(year) is some(reported) {
-        expect_rounded(reported, paid)
-      } else {
-        expect not paid.is_positive()
-      }
-    }
+  benefits = modeled(plan, member)
+  years = years_due(benefits)
+  expect valuation.benefits.size == benefits.size and valuation.payments.size == years
+  for at, benefit in valuation.benefits {
+    expect_rounded(benefit.value, benefits[at].value)
+    expect benefit.payments.size == years
+    for year, paid in benefit.payments { expect_rounded(paid, benefits[at].payments[year]) }
   }
 }
 
