@@ -2,16 +2,17 @@
 // through the tables, a year at a time, in exact fractions.
 
 import random
+import ./faults { Faults, age_faults, covers, find_state, member_faults, plan_faults }
 import ./fraction { Fraction }
 import ./plans { any_member, any_plan, any_rate, retired }
-import /pensions { Member, compile }
+import /pensions { Basis, Member, compile }
 import /src/assumptions { Assumptions, Benefit, Payment }
 import /src/refusal { Refusal }
 import /src/samples
 import /src/spouses { Spouse }
 import /src/states { State }
 import /src/tables { Ages, Rate, Row }
-import /src/valuation { Francs }
+import /src/valuation { Francs, Valuation }
 
 // The person who's in a state, and the spouse whom they'd leave.
 data Household { state: Text, age: Int, spouse: Spouse }
@@ -23,7 +24,7 @@ fn look_up(rows: [Row], age: Int) -> Rate {
 }
 
 fn state_named(plan: Assumptions, name: Str) -> State {
-  plan.transitions.states.first_where(state => state.name == name) else panic("no state")
+  find_state(plan, name) else panic("no state")
 }
 
 // Adds to `next` the households that one becomes, a year later, by going to another state.
@@ -68,6 +69,9 @@ fn add(edit chances: Chances, household: Household, chance: Fraction) {
 fn a_year_later(plan: Assumptions, now: Chances) -> Chances {
   var next: Chances = Map()
   for household, chance in now {
+    state = state_named(plan, household.state)
+    if not covers(state.ages, household.age) { continue }  // `strays` reports these.
+
     var staying = Rate(1)
     for move in plan.transitions.moves {
       if move.from != household.state { continue }
@@ -78,7 +82,6 @@ fn a_year_later(plan: Assumptions, now: Chances) -> Chances {
       }
     }
 
-    state = state_named(plan, household.state)
     to = if household.age == state.ages.last { state.next else state.name } else { state.name }
     arrive(edit next, plan, household, to, chance.times(Fraction.of_rate(staying)))
   }
@@ -103,7 +106,8 @@ fn due(plan: Assumptions, member: Member, benefit: Benefit, now: Chances) -> Fra
 // One benefit's unrounded figures.
 data Figures { payments: List<Fraction>, value: Fraction }
 
-fn modeled(plan: Assumptions, member: Member) -> List<Figures> {
+// Returns where the household may be at the start of each year.
+fn followed(plan: Assumptions, member: Member) -> List<Chances> {
   household = Household { state: member.state.utf8_lossy(), age: member.age, spouse: member.spouse }
   var now: Chances = Map.of_pairs([(household, Fraction(1))]), years = List<Chances>()
   while not now.is_empty() {
@@ -111,6 +115,17 @@ fn modeled(plan: Assumptions, member: Member) -> List<Figures> {
     now = a_year_later(plan, now)
   }
 
+  years
+}
+
+// Finds each household that reaches a state at an age that it lacks.
+fn strays(plan: Assumptions, years: [Chances]) -> Faults {
+  years
+    .flat_map(chances => chances.keys())
+    .flat_map(household => age_faults(state_named(plan, household.state), household.age))
+}
+
+fn modeled(plan: Assumptions, member: Member, years: [Chances]) -> List<Figures> {
   growth = Fraction(1).plus(Fraction.of_rate(plan.interest))
   plan.benefits.map(benefit => {
     payments = years.map(chances => due(plan, member, benefit, chances))
@@ -127,6 +142,14 @@ fn modeled(plan: Assumptions, member: Member) -> List<Figures> {
 }
 
 fn expect_rounded(reported: Francs, exact: Fraction) {
+  if not exact.is_below(Fraction(10_000_000_000)) {
+    // From here on, a figure is only good to about 15 digits before it's rounded.
+    error = exact.over(Fraction(1_000_000_000_000_000)).plus(Fraction(1, 200))
+    expect exact.minus(error).is_below(Fraction.of_francs(reported))
+    expect Fraction.of_francs(reported).is_below(exact.plus(error))
+    return
+  }
+
   // What's short of a half by less than a part in ten million million may go either way.
   centimes = exact.times(Fraction(100))
   raised = centimes.plus(centimes.over(Fraction(10_000_000_000_000)))
@@ -142,9 +165,18 @@ fn years_due(benefits: [Figures]) -> Int {
   (last.max() else -1) + 1
 }
 
-fn expect_as_modeled(plan: Assumptions, member: Member) {
-  valuation = compile(plan).value(member)
-  benefits = modeled(plan, member)
+// Whether the total, or a year's payments, come to more than this many francs.
+fn exceeds(benefits: [Figures], francs: Int) -> Bool {
+  var totals = List<Fraction>()
+  for figures in benefits {
+    totals.grow_to(figures.payments.size + 1, Fraction(0))
+    for at, figure in figures.payments + [figures.value] { totals[at] = totals[at].plus(figure) }
+  }
+
+  totals.any(total => Fraction(francs).is_below(total))
+}
+
+fn expect_figures(valuation: Valuation, benefits: [Figures]) {
   years = years_due(benefits)
   expect valuation.benefits.size == benefits.size and valuation.payments.size == years
   for at, benefit in valuation.benefits {
@@ -154,11 +186,49 @@ fn expect_as_modeled(plan: Assumptions, member: Member) {
   }
 }
 
+// Expects a refusal that names one of the member's faults, or else the model's figures.
+fn expect_member_as_modeled(basis: Basis, plan: Assumptions, member: Member) {
+  var found = member_faults(plan, member)
+  years = if found.is_empty() { followed(plan, member) } else { [] }
+  found += strays(plan, years)
+  if not found.is_empty() {
+    expect basis.value(member) fails Refusal(refusal) and found.has(refusal)
+    return
+  }
+
+  // At the top of 64 bits, 15 digits leave a hundred francs open.
+  top = Int.max_value() / 100
+  benefits = modeled(plan, member, years)
+  valuation = basis.value(member) catch Refusal { reason: :too_large, .. } {
+    expect exceeds(benefits, top - 100)
+    return
+  }
+
+  expect not exceeds(benefits, top + 100)
+  expect_figures(valuation, benefits)
+}
+
+// Expects a refusal that names one of the plan's faults, or else the right answer for each member.
+pub fn expect_as_modeled(plan: Assumptions, members: [Member]) {
+  found = plan_faults(plan)
+  if not found.is_empty() {
+    expect compile(plan) fails Refusal(refusal) and found.has(refusal)
+    return
+  }
+
+  basis = compile(plan)
+  for member in members { expect_member_as_modeled(basis, plan, member) }
+}
+
+fn expect_valued_as_modeled(plan: Assumptions, member: Member) {
+  expect_figures(compile(plan).value(member), modeled(plan, member, followed(plan, member)))
+}
+
 test "every figure agrees with following the household year by year" (seed: u32) {
   var rng = random.new(seed)
   plan = any_plan(edit rng)
   for state in plan.transitions.states {
-    expect_as_modeled(plan, any_member(edit rng, plan, state))
+    expect_valued_as_modeled(plan, any_member(edit rng, plan, state))
   }
 }
 
@@ -187,7 +257,8 @@ fn expect_halves_as_modeled(edit rng: random.Rng, take plan: Assumptions, take m
   member.amounts.push(0.01)
   benefit = copy plan.benefits[0]
   plan.benefits = [benefit, Benefit { name: "top-up", payments: top_up(plan, 1) }]
-  [base, extra] = modeled(plan, member) else panic("the plan has two benefits")
+  [base, extra] =
+    modeled(plan, member, followed(plan, member)) else panic("the plan has two benefits")
 
   year = rng.below(base.payments.size)
   shares = shares_around_half(base.value, extra.value)
@@ -198,7 +269,7 @@ fn expect_halves_as_modeled(edit rng: random.Rng, take plan: Assumptions, take m
     payments: benefit.payments + top_up(plan, shares[i]),
   })
 
-  expect_as_modeled(plan, member)
+  expect_valued_as_modeled(plan, member)
 }
 
 test "any figure goes up on half a centime, and down just short of it" (seed: u32) {
@@ -261,12 +332,16 @@ fn spoil(edit plan: Assumptions, edit rng: random.Rng, number: Int) {
   }
 }
 
-test "a spoiled plan is refused or valued rightly, and never panics" (seed: u32, number: Int) {
+test "a spoiled plan is refused for one of its faults, or valued rightly" (seed: u32, number: Int) {
   var rng = random.new(seed)
   var plan = any_plan(edit rng)
   spoil(edit plan, edit rng, number)
-  for spouse in [Spouse.assumed, :aged(60)] {
-    member = Member { state: "working".bytes, age: 61, spouse, amounts: [30_000, 90_000] }
-    expect_as_modeled(plan, member) catch Refusal(_) {}
-  }
+  members = [Spouse.assumed, :aged(60)].map(spouse => Member {
+    state: "working".bytes,
+    age: 61,
+    spouse,
+    amounts: [30_000, 90_000],
+  })
+
+  expect_as_modeled(plan, members)
 }
