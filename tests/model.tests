@@ -5,6 +5,7 @@ import random
 import ./faults { Faults, age_faults, covers, find_state, member_faults, plan_faults }
 import ./fraction { Fraction }
 import ./plans { any_member, any_plan, any_rate, retired }
+import ./shapes { any_members, any_shape, any_short_shape }
 import /pensions { Basis, Member, compile }
 import /src/assumptions { Assumptions, Benefit, Payment }
 import /src/refusal { Refusal }
@@ -230,6 +231,26 @@ test "every figure agrees with following the household year by year" (seed: u32)
   for state in plan.transitions.states {
     expect_valued_as_modeled(plan, any_member(edit rng, plan, state))
   }
+}
+
+fn expect_shape_as_modeled(edit rng: random.Rng, plan: Assumptions) {
+  expect plan_faults(plan) == []
+  members = plan.transitions.states.flat_map(state => any_members(edit rng, plan, state))
+  expect_as_modeled(plan, members)
+}
+
+test "a sound plan of any shape is accepted, and agrees with the model" (seed: u32) {
+  var rng = random.new(seed)
+  plan = any_short_shape(edit rng)
+  expect_shape_as_modeled(edit rng, plan)
+}
+
+test "a plan for whole lifetimes is accepted, and agrees with the model" {
+  set_time_limit(120s)
+  var rng = random.new(each(0..24))
+  lifetime = Ages { first: 0, last: 150 }
+  plan = any_shape(edit rng, members: lifetime, spouses: lifetime, most: 0.05)
+  expect_shape_as_modeled(edit rng, plan)
 }
 
 // Pays a share of one centime in every state, which moves each figure by very fine steps.

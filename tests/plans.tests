@@ -97,7 +97,7 @@ fn any_spouses(edit rng: random.Rng) -> Spouses {
   }
 }
 
-fn any_age(edit rng: random.Rng, ages: Ages) -> Int {
+pub fn any_age(edit rng: random.Rng, ages: Ages) -> Int {
   ages.first + rng.below(ages.last - ages.first + 1)
 }
 
