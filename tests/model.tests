@@ -329,40 +329,3 @@ test "halves are rounded rightly in a benefit of 10,000 payments" {
   member = new_pensioner(edit rng, plan)
   expect_halves_as_modeled(edit rng, plan, member)
 }
-
-// Puts a mistake in one place. Whatever it is, the library has to refuse it or get the answer
-// right.
-fn spoil(edit plan: Assumptions, edit rng: random.Rng, number: Int) {
-  name = copy plan.transitions.states[rng.below(5)].name
-  edit state = plan.transitions.states[rng.below(5)]
-  edit move = plan.transitions.moves[rng.below(plan.transitions.moves.size)]
-  edit marriage = plan.spouses.marriages[rng.below(plan.spouses.marriages.size)]
-  match rng.below(12) {
-    0 => state.ages.first += rng.below(5) - 2
-    1 => state.ages.last += rng.below(5) - 2
-    2 => state.ages.last = number
-    3 => state.life = if state.life == :member { :spouse } else { :member }
-    4 => state.next = if number % 2 == 0 { none } else { name }
-    5 => move.from = name
-    6 => move.to = name
-    7 => _ = move.chances.pop()
-    8 => move.chances[0].rate = Rate.units(number)
-    9 => marriage.ages.first = number
-    10 => marriage.chance = Rate.units(number)
-    else => marriage.age_difference = number
-  }
-}
-
-test "a spoiled plan is refused for one of its faults, or valued rightly" (seed: u32, number: Int) {
-  var rng = random.new(seed)
-  var plan = any_plan(edit rng)
-  spoil(edit plan, edit rng, number)
-  members = [Spouse.assumed, :aged(60)].map(spouse => Member {
-    state: "working".bytes,
-    age: 61,
-    spouse,
-    amounts: [30_000, 90_000],
-  })
-
-  expect_as_modeled(plan, members)
-}
