@@ -28,13 +28,14 @@ pub type Basis { assumptions: Assumptions, factors: FactorTable, survivors: Surv
 
 // Checks the assumptions and compiles them. The basis keeps its own copy of what it needs.
 export fn compile(assumptions: Assumptions) -> Basis fails Refusal {
+  claim succeeds == assumptions.is_sound()
   claim if succeeds { assumptions.transitions.has_possible_chances() }
   claim if succeeds {
     assumptions.transitions.has_every_age() and assumptions.has_every_share()
   }
 
   claim if succeeds {
-    assumptions.transitions.loses_nobody() and assumptions.spouses.is_sound()
+    assumptions.transitions.loses_nobody() and assumptions.spouses.is_sound(assumptions.transitions)
   }
 
   claim if succeeds { identical(result.assumptions, assumptions) }

@@ -1,10 +1,10 @@
 // What the actuaries describe: states, moves and the payments that are due in each state.
 
-import ./names { check_distinct }
+import ./names { are_distinct, check_distinct }
 import ./refusal { Refusal }
 import ./spouses { Spouses }
 import ./states { Transitions }
-import ./tables { Rate, Row, check_table, is_complete }
+import ./tables { Rate, Row, check_table, is_complete, is_sound_table }
 
 // Money that's due at the start of each year that begins in a state.
 pub data Payment {
@@ -41,7 +41,27 @@ spec fn Assumptions.has_shares_for(self, payment: Payment) -> Bool {
   }
 }
 
+// Whether a payment has a declared amount and state, and a sound table of shares.
+pub spec fn Assumptions.allows(self, payment: Payment) -> Bool {
+  @amounts.has(payment.amount)
+    and @transitions.states.find_where(state => state.name == payment.state) is some(at)
+    and is_sound_table(payment.shares, @transitions.states[at].ages)
+}
+
+// All that's asked of assumptions.
+pub spec fn Assumptions.is_sound(self) -> Bool {
+  @interest > -1
+    and @transitions.is_sound()
+    and @spouses.is_sound(@transitions)
+    and are_distinct(@amounts)
+    and are_distinct(@benefits.map(benefit => benefit.name))
+    and every benefit in @benefits {
+      every payment in benefit.payments { @allows(payment) }
+    }
+}
+
 pub fn Assumptions.check(self) fails Refusal {
+  claim succeeds == @is_sound()
   claim if succeeds { @has_every_share() }
   claim if fails Refusal { reason: :over_one, .. } { not @transitions.has_possible_chances() }
 
@@ -63,6 +83,7 @@ pub fn Assumptions.amount_position(self, name: Str) -> Size fails Refusal {
 }
 
 fn Assumptions.check_payment(self, payment: Payment, benefit_name: Str) fails Refusal {
+  claim succeeds == @allows(payment)
   claim if succeeds { @has_shares_for(payment) }
   claim never fails Refusal { reason: :over_one, .. }
 

@@ -25,6 +25,7 @@ pub type FactorTable { entries: Map<(Size, Int), Factors> }
 // one age are this year's payments and then a mix of the next age's factors.
 pub fn FactorTable.new(assumptions: Assumptions) -> FactorTable fails Refusal {
   claim succeeds or fails Refusal { reason: :unknown_name, .. }
+  claim if assumptions.transitions.is_sound() { succeeds }
 
   payments = assumptions.benefits.flat_map(benefit => benefit.payments)
   states = assumptions.transitions.states

@@ -4,7 +4,7 @@ import ./factors { Yearly, add_scaled }
 import ./precise { Precise }
 import ./refusal { Refusal }
 import ./states { Transitions }
-import ./tables { Ages, Rate, Row, check_table, is_complete, max_age, rate_at }
+import ./tables { Ages, Rate, Row, check_table, is_sound_table, max_age, rate_at }
 
 pub type Spouse =
   // It isn't known whom the member will leave, so the marriage table decides. Actuaries call this
@@ -39,18 +39,33 @@ pub data Spouses {
 const life_table_label = "the spouses' life table"
 const marriages_label = "the marriage table"
 
-// Whether every needed age is there, with a possible chance, and the life table leaves nobody
-// alive.
-pub spec fn Spouses.is_sound(self) -> Bool {
-  if @life_table is some(life) {
-    is_complete(life.deaths, life.ages)
-      and (every row in life.deaths { 0 <= row.rate <= 1 })
-      and rate_at(life.deaths, life.ages.last) == 1
-  }
+spec fn are_sound_chances(rows: [Row], needed: Ages?) -> Bool {
+  is_sound_table(rows, needed) and every row in rows { 0 <= row.rate <= 1 }
+}
+
+// Whether each of its ages has one possible chance, and it leaves nobody alive.
+spec fn LifeTable.is_sound(self) -> Bool {
+  are_sound_chances(@deaths, @ages) and rate_at(@deaths, @ages.last) == 1
+}
+
+// Whether the rows are possible ones, and there's one for each age at which a spouse may be left.
+spec fn are_sound_marriages(marriages: [Marriage], transitions: Transitions) -> Bool {
+  chances = marriages.map(marriage => Row { ages: marriage.ages, rate: marriage.chance })
+  (every marriage in marriages { -150 <= marriage.age_difference <= 150 })
+    and are_sound_chances(chances, none)
+    and every state in transitions.states {
+      if transitions.may_leave_spouse(state) { are_sound_chances(chances, state.ages) }
+    }
+}
+
+// Whether each of the two tables is sound, or left out.
+pub spec fn Spouses.is_sound(self, transitions: Transitions) -> Bool {
+  (if @life_table is some(life) { life.is_sound() })
+    and (@marriages.is_empty() or are_sound_marriages(@marriages, transitions))
 }
 
 pub fn Spouses.check(self, transitions: Transitions) fails Refusal {
-  claim if succeeds { @is_sound() }
+  claim succeeds == @is_sound(transitions)
   claim never fails Refusal { reason: :over_one, .. }
 
   if @life_table is some(life) {
@@ -64,6 +79,7 @@ pub fn Spouses.check(self, transitions: Transitions) fails Refusal {
 }
 
 fn check_marriages(marriages: [Marriage], transitions: Transitions) fails Refusal {
+  claim succeeds == are_sound_marriages(marriages, transitions)
   claim never fails Refusal { reason: :over_one, .. }
 
   for marriage in marriages {
@@ -83,11 +99,7 @@ fn check_marriages(marriages: [Marriage], transitions: Transitions) fails Refusa
 }
 
 fn check_chances(rows: [Row], needed: Ages?, subject: Str) fails Refusal {
-  claim if succeeds {
-    every row in rows { 0 <= row.rate <= 1 }
-  }
-
-  claim if succeeds and needed is some(ages) { is_complete(rows, ages) }
+  claim succeeds == are_sound_chances(rows, needed)
   claim never fails Refusal { reason: :over_one, .. }
 
   check_table(rows, needed, subject)

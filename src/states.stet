@@ -1,8 +1,8 @@
 // The states that a person can be in, and the yearly chances of moving between them.
 
-import ./names { check_distinct }
+import ./names { are_distinct, check_distinct }
 import ./refusal { Refusal }
-import ./tables { Ages, Rate, Row, check_table, is_complete, is_in_range, max_age }
+import ./tables { Ages, Rate, Row, check_table, is_complete, is_in_range, is_sound_table, max_age }
 
 // Who's in a state, and so whose age its tables go by.
 pub type Life = member | spouse
@@ -66,7 +66,9 @@ pub spec fn Transitions.loses_nobody(self) -> Bool {
 
 spec fn Transitions.has_ending(self, state: State) -> Bool {
   if state.next is some(name) {
-    @admits(name, state.life, state.ages.last + 1)
+    @states.find_where(next => next.name == name) is some(at)
+      and @states[at].life == state.life
+      and @states[at].ages.first <= state.ages.last + 1 <= @states[at].ages.last
   } else {
     @sum_of_chances(state.name, state.ages.last) == 1_000_000_000_000
   }
@@ -90,7 +92,28 @@ spec fn Transitions.admits(self, name: Str, life: Life, age: Int) -> Bool {
     }
 }
 
+// Whether a move goes from a declared state to somewhere else, with a sound table of chances.
+spec fn Transitions.allows(self, move: Move) -> Bool {
+  @states.find_where(state => state.name == move.from) is some(at)
+    and is_sound_table(move.chances, @states[at].ages)
+    and @lands(move, @states[at])
+    and if move.to is some(name) {
+      name != move.from
+        and @states.find_where(state => state.name == name) is some(to)
+        and (@states[at].life == :member or @states[to].life == :spouse)
+    }
+}
+
+// All that's asked of states and moves.
+pub spec fn Transitions.is_sound(self) -> Bool {
+  are_distinct(@states.map(state => state.name))
+    and (every state in @states { state.ages.are_possible() and @has_ending(state) })
+    and (every move in @moves { @allows(move) })
+    and @has_possible_chances()
+}
+
 pub fn Transitions.check(self) fails Refusal {
+  claim succeeds == @is_sound()
   claim if succeeds {
     @has_possible_chances() and @has_every_age() and @loses_nobody()
   }
@@ -139,6 +162,8 @@ pub fn Transitions.chance_of_staying(self, name: Str, age: Int) -> Rate? {
 // Returns the positions of the states that someone may be in a year later, each with its chance. A
 // state that's reached in several ways is listed for each. The transitions must have been checked.
 pub fn Transitions.destinations(self, state: State, age: Int) -> List<(Size, Rate)> fails Refusal {
+  claim if @is_sound() and @states.has(state) { succeeds }
+
   var found = List<(Size, Rate)>()
   for move in @moves {
     if move.from == state.name and move.to is some(name) and move.chance_at(age) > 0 {
@@ -157,6 +182,13 @@ pub fn Transitions.destinations(self, state: State, age: Int) -> List<(Size, Rat
 
 // Whether this is a member's state that has a move to a spouse's.
 pub fn Transitions.may_leave_spouse(self, state: State) -> Bool {
+  claim result
+    == (state.life == :member and any move in @moves {
+      any to in @states {
+        move.from == state.name and move.to == to.name and to.life == :spouse
+      }
+    })
+
   state.life == :member
     and @moves.any(
       move => move.from == state.name
@@ -165,6 +197,7 @@ pub fn Transitions.may_leave_spouse(self, state: State) -> Bool {
 }
 
 fn Transitions.check_move(self, move: Move) fails Refusal {
+  claim succeeds == @allows(move)
   claim if succeeds { is_in_range(move.chances) }
 
   claim if succeeds {
@@ -201,7 +234,7 @@ fn Transitions.check_chances(self, state: State) fails Refusal {
 }
 
 fn Transitions.check_ending(self, state: State) fails Refusal {
-  claim if succeeds { @has_ending(state) }
+  claim succeeds == @has_ending(state)
 
   age = state.ages.last
   if state.next is some(name) {

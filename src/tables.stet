@@ -17,8 +17,10 @@ pub data Row { ages: Ages, rate: Rate }
 
 pub fn Ages.has(self, age: Int) -> Bool { @first <= age <= @last }
 
+pub spec fn Ages.are_possible(self) -> Bool { 0 <= @first <= @last <= 150 }
+
 pub fn Ages.check(self, subject: Str) fails Refusal {
-  claim succeeds == (0 <= @first <= @last <= max_age)
+  claim succeeds == @are_possible()
 
   if not 0 <= @first <= @last <= max_age { fail Refusal { reason: :bad_ages, subject } }
 }
@@ -37,11 +39,19 @@ pub spec fn is_in_range(rows: [Row]) -> Bool {
   }
 }
 
+// Whether a table is in range, repeats no age and has any ages that are needed.
+pub spec fn is_sound_table(rows: [Row], needed: Ages?) -> Bool {
+  is_in_range(rows)
+    and (every age in 0..=150 {
+      rows.count(row => row.ages.first <= age <= row.ages.last) <= 1
+    })
+    and if needed is some(ages) { ages.are_possible() and is_complete(rows, ages) }
+}
+
 // Refuses a table that leaves out a needed age, repeats any age or has a negative rate. It may have
 // more ages than are needed, so that several states can share one life table.
 pub fn check_table(rows: [Row], needed: Ages?, subject: Str) fails Refusal {
-  claim if succeeds { is_in_range(rows) }
-  claim if succeeds and needed is some(ages) { is_complete(rows, ages) }
+  claim succeeds == is_sound_table(rows, needed)
 
   if needed is some(ages) { ages.check(subject) }
   for row in rows {
