@@ -61,6 +61,7 @@ pub spec fn Assumptions.is_sound(self) -> Bool {
 }
 
 pub fn Assumptions.check(self) fails Refusal {
+  claim never panics
   claim succeeds == @is_sound()
   claim if succeeds { @has_every_share() }
   claim if fails Refusal { reason: :over_one, .. } { not @transitions.has_possible_chances() }

@@ -21,11 +21,12 @@ pub data Factors {
 // The factors for every age of every state, by the state's position and the age.
 pub type FactorTable { entries: Map<(Size, Int), Factors> }
 
-// The assumptions must have been checked. This works down from the oldest age, since the factors at
-// one age are this year's payments and then a mix of the next age's factors.
+// This works down from the oldest age, since the factors at one age are this year's payments and
+// then a mix of the next age's factors.
 pub fn FactorTable.new(assumptions: Assumptions) -> FactorTable fails Refusal {
-  claim succeeds or fails Refusal { reason: :unknown_name, .. }
-  claim if assumptions.transitions.is_sound() { succeeds }
+  proved require assumptions.is_sound()
+
+  claim succeeds
 
   payments = assumptions.benefits.flat_map(benefit => benefit.payments)
   states = assumptions.transitions.states

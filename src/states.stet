@@ -107,17 +107,15 @@ spec fn Transitions.allows(self, move: Move) -> Bool {
 // All that's asked of states and moves.
 pub spec fn Transitions.is_sound(self) -> Bool {
   are_distinct(@states.map(state => state.name))
-    and (every state in @states { state.ages.are_possible() and @has_ending(state) })
+    and (every state in @states { state.ages.are_possible() })
     and (every move in @moves { @allows(move) })
     and @has_possible_chances()
+    and @has_every_age()
+    and @loses_nobody()
 }
 
 pub fn Transitions.check(self) fails Refusal {
   claim succeeds == @is_sound()
-  claim if succeeds {
-    @has_possible_chances() and @has_every_age() and @loses_nobody()
-  }
-
   claim if fails Refusal { reason: :over_one, .. } { not @has_possible_chances() }
 
   check_distinct(@states.map(state => state.name), "state")
@@ -140,29 +138,35 @@ pub fn Transitions.position(self, name: Str) -> Size fails Refusal {
   @states.find_where(state => state.name == name) else fail names.unknown("state", name)
 }
 
-// Returns what's left of one after the chances of leaving, or none if they exceed it. The moves
-// must have been checked.
+// Returns what's left of one after the chances of leaving, or none if they exceed it.
 pub fn Transitions.chance_of_staying(self, name: Str, age: Int) -> Rate? {
+  proved require every move in @moves { is_in_range(move.chances) }
+
   claim (result is none) == (@sum_of_chances(name, age) > 1_000_000_000_000)
   claim if result is some(chance) {
     chance.units + @sum_of_chances(name, age) == 1_000_000_000_000
   }
 
-  var left = i128(Rate(1).units)
+  var left = Rate(1)
   for move in @moves {
     if move.from != name { continue }
     for row in move.chances {
-      if row.ages.has(age) { left -= row.rate.units }
+      if not row.ages.has(age) { continue }
+      if row.rate > left { return none }
+      left -= row.rate
     }
   }
 
-  if left < 0 { none } else { Rate.units(Int(left)) }
+  left
 }
 
 // Returns the positions of the states that someone may be in a year later, each with its chance. A
-// state that's reached in several ways is listed for each. The transitions must have been checked.
+// state that's reached in several ways is listed for each.
 pub fn Transitions.destinations(self, state: State, age: Int) -> List<(Size, Rate)> fails Refusal {
-  claim if @is_sound() and @states.has(state) { succeeds }
+  proved require @is_sound() and @states.has(state) and state.ages.has(age)
+
+  claim never panics
+  claim succeeds
 
   var found = List<(Size, Rate)>()
   for move in @moves {
@@ -224,6 +228,8 @@ fn Transitions.check_move(self, move: Move) fails Refusal {
 
 // This covers the ages outside the state's own too, since a table that's wrong there is suspect.
 fn Transitions.check_chances(self, state: State) fails Refusal {
+  proved require every move in @moves { is_in_range(move.chances) }
+
   claim succeeds == every age in 0..=150 { @sum_of_chances(state.name, age) <= 1_000_000_000_000 }
 
   for age in 0..=max_age {
@@ -234,6 +240,9 @@ fn Transitions.check_chances(self, state: State) fails Refusal {
 }
 
 fn Transitions.check_ending(self, state: State) fails Refusal {
+  proved require every move in @moves { is_in_range(move.chances) }
+  proved require state.ages.are_possible()
+
   claim succeeds == @has_ending(state)
 
   age = state.ages.last
@@ -260,6 +269,8 @@ pub fn State.check_age(self, age: Int) fails Refusal {
 pub fn State.label(self) -> Text { names.label("state", @name) }
 
 fn Move.chance_at(self, age: Int) -> Rate {
+  proved require @chances.count(row => row.ages.first <= age <= row.ages.last) == 1
+
   tables.rate_at(@chances, age) else panic("a checked move has every age of its state")
 }
 

@@ -52,6 +52,7 @@ pub spec fn is_sound_table(rows: [Row], needed: Ages?) -> Bool {
 // more ages than are needed, so that several states can share one life table.
 pub fn check_table(rows: [Row], needed: Ages?, subject: Str) fails Refusal {
   claim succeeds == is_sound_table(rows, needed)
+  claim never fails Refusal { reason: :over_one, .. }
 
   if needed is some(ages) { ages.check(subject) }
   for row in rows {
