@@ -25,6 +25,9 @@ pub data Member {
 
 // Compiled assumptions. Nothing changes a basis, so several threads can value members with one.
 pub type Basis { assumptions: Assumptions, factors: FactorTable, survivors: SurvivorTable }
+  // What's compiled comes from these very assumptions, which were checked.
+  claim @assumptions.is_sound()
+  claim identical(@factors, FactorTable.new(@assumptions)) and @factors.fits(@assumptions)
 
 // Checks the assumptions and compiles them. The basis keeps its own copy of what it needs.
 export fn compile(assumptions: Assumptions) -> Basis fails Refusal {
@@ -105,6 +108,10 @@ fn Basis.check_amounts(self, amounts: [Francs]) fails Refusal {
 
 // Adds to a member's own factors those of the spouse who may be left in each year.
 fn Basis.with_survivor(self, own: Factors, member: Member) -> Factors fails Refusal {
+  proved require own.fits(@assumptions, member.age)
+
+  claim if succeeds { result.payments.size == own.payments.size }
+
   var both = own
   for position, state in @assumptions.transitions.states {
     for year, death in own.deaths[position] {
@@ -121,10 +128,17 @@ fn Basis.with_survivor(self, own: Factors, member: Member) -> Factors fails Refu
 // Multiplies the factors by a member's amounts, and adds them up for each benefit.
 fn Basis.expected_payments(self, factors: Factors, amounts: [Francs]) -> List<Yearly>
     fails Refusal {
-  claim if succeeds { result.size == @assumptions.benefits.size }
+  proved require factors.payments.size == @assumptions.payment_count()
+  proved require amounts.size == @assumptions.amounts.size and amounts.all(amount => amount >= 0)
+
+  claim never panics
+  claim succeeds and result.size == @assumptions.benefits.size
 
   var by_benefit = List<Yearly>(), next = 0
-  for benefit in @assumptions.benefits {
+  for done, benefit in @assumptions.benefits {
+    invariant next == @assumptions.benefits[..done].sum(each => each.payments.size)
+
+    prove next + benefit.payments.size <= @assumptions.payment_count()
     var expected: Yearly = []
     for payment in benefit.payments {
       amount = amounts[@assumptions.amount_position(payment.amount)]

@@ -60,6 +60,10 @@ pub spec fn Assumptions.is_sound(self) -> Bool {
     }
 }
 
+pub spec fn Assumptions.payment_count(self) -> Int {
+  @benefits.sum(benefit => benefit.payments.size)
+}
+
 pub fn Assumptions.check(self) fails Refusal {
   claim never panics
   claim succeeds == @is_sound()

@@ -4,7 +4,7 @@ import ./assumptions { Assumptions, Payment }
 import ./precise { Precise }
 import ./refusal { Refusal }
 import ./states { State, Transitions }
-import ./tables { max_age, rate_at }
+import ./tables { is_sound_table, max_age, rate_at }
 
 // A number for each year from now, where year 0 starts today. It's zero after its last item.
 pub type Yearly = List<Precise>
@@ -21,52 +21,155 @@ pub data Factors {
 // The factors for every age of every state, by the state's position and the age.
 pub type FactorTable { entries: Map<(Size, Int), Factors> }
 
+pub spec fn is_nonzero_in(yearly: [Precise], year: Int) -> Bool {
+  0 <= year < yearly.size and not yearly[year].is_zero()
+}
+
+// Whether these factors, for someone of this age, have each payment and state of the assumptions,
+// and no death that the moves don't allow.
+pub spec fn Factors.fits(self, assumptions: Assumptions, age: Int) -> Bool {
+  transitions = assumptions.transitions
+  @payments.size == assumptions.payment_count()
+    and @deaths.size == transitions.states.size
+    and every into, deaths in @deaths {
+      every year in 0..deaths.size {
+        if is_nonzero_in(deaths, year) {
+          transitions.has_death(transitions.states[into], age + year)
+        }
+      }
+    }
+}
+
+// Whether each state has factors for its own ages and no others, all of which fit the assumptions.
+pub spec fn FactorTable.fits(self, assumptions: Assumptions) -> Bool {
+  (every position, state in assumptions.transitions.states {
+    every age: Int { @has(position, age) == state.ages.has(age) }
+  }) and every key, factors in @entries { factors.fits(assumptions, key.1) }
+}
+
+pub spec fn FactorTable.has(self, state: Size, age: Int) -> Bool { @entries.has((state, age)) }
+
 // This works down from the oldest age, since the factors at one age are this year's payments and
 // then a mix of the next age's factors.
 pub fn FactorTable.new(assumptions: Assumptions) -> FactorTable fails Refusal {
   proved require assumptions.is_sound()
 
-  claim succeeds
+  claim never panics
+  claim succeeds and result.fits(assumptions)
 
   payments = assumptions.benefits.flat_map(benefit => benefit.payments)
+  prove payments.size == assumptions.payment_count()
   states = assumptions.transitions.states
   var compiled = FactorTable { entries: Map() }
   for age in reverse 0..=max_age {
-    for position, state in states {
-      if not state.ages.has(age) { continue }
-
-      var factors = Factors {
-        payments: payments.map(payment => due_now(payment, state, age)),
-        deaths: List.filled(states.size, Yearly()),
+    invariant every key, factors in compiled.entries { factors.fits(assumptions, key.1) }
+    invariant every at, state in states {
+      every other: Int {
+        compiled.has(at, other) == (state.ages.has(other) and other > age)
       }
+    }
 
-      for (to, chance) in assumptions.transitions.destinations(state, age) {
-        if states[to].life == state.life {
-          factors.add_later(compiled.at(to, age + 1), Precise.of_rate(chance), delay: 1)
-        } else {
-          add_scaled(edit factors.deaths[to], [precise.one], Precise.of_rate(chance))
+    for position, state in states {
+      invariant every key, factors in compiled.entries { factors.fits(assumptions, key.1) }
+      invariant every at, each in states {
+        every other: Int {
+          compiled.has(at, other)
+            == (each.ages.has(other) and (other > age or (other == age and at < position)))
         }
       }
 
-      compiled.entries[(position, age)] = factors
+      if state.ages.has(age) {
+        compiled.entries[(position, age)] =
+          compiled.from_next_age(assumptions, payments, state, age)
+      }
     }
   }
 
   compiled
 }
 
+// Works out a state's factors at one age. `payments` has those of every benefit, in order.
+fn FactorTable.from_next_age(
+  self,
+  assumptions: Assumptions,
+  payments: [Payment],
+  state: State,
+  age: Int,
+) -> Factors fails Refusal {
+  proved require assumptions.transitions.is_sound()
+  proved require assumptions.transitions.states.has(state) and state.ages.has(age)
+  proved require payments.size == assumptions.payment_count()
+  proved require every payment in payments { assumptions.allows(payment) }
+  proved require every key, factors in @entries { factors.fits(assumptions, key.1) }
+  proved require every at, next in assumptions.transitions.states {
+    if next.ages.first <= age + 1 <= next.ages.last { @has(at, age + 1) }
+  }
+
+  claim never panics
+  claim succeeds and result.fits(assumptions, age)
+
+  states = assumptions.transitions.states
+  prove every other in states {
+    if other.name == state.name { other == state }
+  }
+
+  prove every payment in payments {
+    if payment.state == state.name { is_sound_table(payment.shares, state.ages) }
+  }
+
+  var factors = Factors {
+    payments: payments.map(payment => due_now(payment, state, age)),
+    deaths: List.filled(states.size, Yearly()),
+  }
+
+  for (to, chance) in assumptions.transitions.destinations(state, age) {
+    invariant factors.fits(assumptions, age)
+
+    if states[to].life == state.life {
+      factors.add_later(@at(to, age + 1), Precise.of_rate(chance), delay: 1)
+    } else {
+      add_scaled(edit factors.deaths[to], [precise.one], Precise.of_rate(chance))
+    }
+  }
+
+  factors
+}
+
 pub fn FactorTable.at(self, state: Size, age: Int) -> read Factors {
+  proved require @has(state, age)
+
   @entries.get((state, age)) else panic("a state's age is checked before its factors are read")
 }
 
 // Adds what's expected from a state that's reached with this chance, `delay` years from now.
 pub fn Factors.add_later(edit self, later: Factors, chance: Precise, delay: Size) {
+  proved require later.payments.size == @payments.size and later.deaths.size == @deaths.size
+
+  claim @payments.size == later.payments.size and @deaths.size == later.deaths.size
+  claim if chance.is_finite() {
+    every at, deaths in @deaths {
+      every year in 0..deaths.size {
+        if is_nonzero_in(deaths, year) {
+          is_nonzero_in((old @deaths)[at], year) or is_nonzero_in(later.deaths[at], year - delay)
+        }
+      }
+    }
+  }
+
   for at, yearly in later.payments { add_scaled(edit @payments[at], yearly, chance, delay) }
   for at, yearly in later.deaths { add_scaled(edit @deaths[at], yearly, chance, delay) }
 }
 
 // Adds `scale` times each number of `part` to the year of `sum` that's `delay` years later.
 pub fn add_scaled(edit sum: Yearly, part: [Precise], scale: Precise, delay: Size = 0) {
+  claim if scale.is_finite() {
+    every year in 0..sum.size {
+      if is_nonzero_in(sum, year) {
+        is_nonzero_in(old sum, year) or is_nonzero_in(part, year - delay)
+      }
+    }
+  }
+
   // Years in which nothing is expected shouldn't make the sum longer.
   if part.is_empty() or scale.is_zero() { return }
 
@@ -77,7 +180,13 @@ pub fn add_scaled(edit sum: Yearly, part: [Precise], scale: Precise, delay: Size
 }
 
 fn due_now(payment: Payment, state: State, age: Int) -> Yearly {
+  proved require state.ages.has(age)
+  proved require if payment.state == state.name { is_sound_table(payment.shares, state.ages) }
+
+  claim never panics
+
   if payment.state != state.name { return [] }
+  prove is_sound_table(payment.shares, state.ages)
   share = rate_at(payment.shares, age) else panic("a checked payment has every age of its state")
   if share == 0 { [] } else { [Precise.of_rate(share)] }
 }

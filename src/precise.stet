@@ -13,7 +13,12 @@ pub type Precise { estimate: F64, correction: F64 = 0.0 }
 pub const zero = Precise { estimate: 0.0 }
 pub const one = Precise { estimate: 1.0 }
 
-pub fn Precise.of_rate(rate: Rate) -> Precise { Precise.ratio(rate.units, Rate(1).units) }
+pub fn Precise.of_rate(rate: Rate) -> Precise {
+  claim result.is_finite()
+  claim result.is_zero() == (rate == 0)
+
+  Precise.ratio(rate.units, Rate(1).units)
+}
 
 pub fn Precise.ratio(numerator: i128, denominator: i128) -> Precise {
   require numerator >= 0, denominator > 0
@@ -27,6 +32,8 @@ pub fn Precise.ratio(numerator: i128, denominator: i128) -> Precise {
 }
 
 pub fn Precise.plus(self, other: Precise) -> Precise {
+  claim if @is_zero() and other.is_zero() { result.is_zero() }
+
   // This is Knuth's two-sum, in which `lost` is exact.
   estimate = @estimate + other.estimate
   added = estimate - @estimate
@@ -35,6 +42,8 @@ pub fn Precise.plus(self, other: Precise) -> Precise {
 }
 
 pub fn Precise.times(self, other: Precise) -> Precise {
+  claim if @is_finite() and other.is_zero() { result.is_zero() }
+
   // mul_add doesn't round its product, so `lost` is exact.
   estimate = @estimate * other.estimate
   lost = @estimate.mul_add(other.estimate, -estimate)
@@ -43,6 +52,8 @@ pub fn Precise.times(self, other: Precise) -> Precise {
 }
 
 pub fn Precise.is_zero(self) -> Bool { @estimate == 0.0 }
+
+pub spec fn Precise.is_finite(self) -> Bool { @estimate.is_finite() }
 
 // Returns the nearest float, which isn't finite if the number is too large for one.
 pub fn Precise.float(self) -> F64 { @estimate + @correction }

@@ -1,6 +1,6 @@
 // The states that a person can be in, and the yearly chances of moving between them.
 
-import ./names { are_distinct, check_distinct }
+import ./names { check_distinct }
 import ./refusal { Refusal }
 import ./tables { Ages, Rate, Row, check_table, is_complete, is_in_range, is_sound_table, max_age }
 
@@ -104,9 +104,17 @@ spec fn Transitions.allows(self, move: Move) -> Bool {
     }
 }
 
+spec fn Transitions.has_distinct_names(self) -> Bool {
+  every a, one in @states {
+    every b, other in @states {
+      if one.name == other.name { a == b }
+    }
+  }
+}
+
 // All that's asked of states and moves.
 pub spec fn Transitions.is_sound(self) -> Bool {
-  are_distinct(@states.map(state => state.name))
+  @has_distinct_names()
     and (every state in @states { state.ages.are_possible() })
     and (every move in @moves { @allows(move) })
     and @has_possible_chances()
@@ -114,17 +122,23 @@ pub spec fn Transitions.is_sound(self) -> Bool {
     and @loses_nobody()
 }
 
+// Whether a member who starts a year at this age can die in it by a move into this spouse's state.
+pub spec fn Transitions.has_death(self, into: State, age: Int) -> Bool {
+  into.life == :spouse and any from in @states {
+    from.life == :member and from.ages.first <= age <= from.ages.last and any move in @moves {
+      move.from == from.name
+        and move.to == into.name
+        and move.chances.any(row => row.ages.first <= age <= row.ages.last and row.rate > 0)
+    }
+  }
+}
+
 pub fn Transitions.check(self) fails Refusal {
   claim succeeds == @is_sound()
   claim if fails Refusal { reason: :over_one, .. } { not @has_possible_chances() }
 
   check_distinct(@states.map(state => state.name), "state")
-  prove every a, one in @states {
-    every b, other in @states {
-      if one.name == other.name { a == b }
-    }
-  }
-
+  prove @has_distinct_names()
   for state in @states { state.ages.check(state.label()) }
   for move in @moves { @check_move(move) }
   for state in @states { @check_chances(state) }
@@ -166,7 +180,15 @@ pub fn Transitions.destinations(self, state: State, age: Int) -> List<(Size, Rat
   proved require @is_sound() and @states.has(state) and state.ages.has(age)
 
   claim never panics
-  claim succeeds
+  claim succeeds and every (to, chance) in result {
+    to < @states.size
+      and chance > 0
+      and if @states[to].life == state.life {
+        @states[to].ages.first <= age + 1 <= @states[to].ages.last
+      } else {
+        @has_death(@states[to], age)
+      }
+  }
 
   var found = List<(Size, Rate)>()
   for move in @moves {

@@ -74,6 +74,7 @@ pub fn check_table(rows: [Row], needed: Ages?, subject: Str) fails Refusal {
 // Returns none for an age that the table doesn't have.
 pub fn rate_at(rows: [Row], age: Int) -> Rate? {
   claim (result is none) == not rows.any(row => row.ages.first <= age <= row.ages.last)
+  claim (result is none) == (rows.count(row => row.ages.first <= age <= row.ages.last) == 0)
   claim if result is some(rate) {
     rows.any(row => row.ages.first <= age <= row.ages.last and row.rate == rate)
   }
