@@ -1,7 +1,7 @@
 // Values promised pensions, for a program in C.
 
 import ./src/assumptions { Assumptions }
-import ./src/factors { FactorTable, Factors, Yearly, add_scaled }
+import ./src/factors { FactorTable, Factors, Yearly, add_scaled, is_nonzero_in }
 import ./src/names
 import ./src/precise { Precise }
 import ./src/refusal { Refusal }
@@ -28,6 +28,7 @@ pub type Basis { assumptions: Assumptions, factors: FactorTable, survivors: Surv
   // What's compiled comes from these very assumptions, which were checked.
   claim @assumptions.is_sound()
   claim identical(@factors, FactorTable.new(@assumptions)) and @factors.fits(@assumptions)
+  claim identical(@survivors.source, @assumptions.spouses)
 
 // Checks the assumptions and compiles them. The basis keeps its own copy of what it needs.
 export fn compile(assumptions: Assumptions) -> Basis fails Refusal {
@@ -108,7 +109,9 @@ fn Basis.check_amounts(self, amounts: [Francs]) fails Refusal {
 
 // Adds to a member's own factors those of the spouse who may be left in each year.
 fn Basis.with_survivor(self, own: Factors, member: Member) -> Factors fails Refusal {
-  proved require own.fits(@assumptions, member.age)
+  proved require member.age >= 0
+  proved require own.fits(@assumptions, :spouse, member.age)
+    or (own.fits(@assumptions, :member, member.age) and @assumptions.spouses.covers(member.spouse))
 
   claim if succeeds { result.payments.size == own.payments.size }
 
@@ -116,6 +119,13 @@ fn Basis.with_survivor(self, own: Factors, member: Member) -> Factors fails Refu
   for position, state in @assumptions.transitions.states {
     for year, death in own.deaths[position] {
       if death.is_zero() { continue }
+      prove is_nonzero_in(own.deaths[position], year)
+      proof spouses.marriages_have_each_death(
+        @assumptions.spouses,
+        @assumptions.transitions,
+        state,
+        member.age + year,
+      )
       survivor = @survivors.after_death(member.spouse, member.age, year) else continue
       state.check_age(survivor.age)
       both.add_later(@factors.at(position, survivor.age), death.times(survivor.chance), year + 1)

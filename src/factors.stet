@@ -3,7 +3,7 @@
 import ./assumptions { Assumptions, Payment }
 import ./precise { Precise }
 import ./refusal { Refusal }
-import ./states { State, Transitions }
+import ./states { Life, State }
 import ./tables { is_sound_table, max_age, rate_at }
 
 // A number for each year from now, where year 0 starts today. It's zero after its last item.
@@ -27,14 +27,14 @@ pub spec fn is_nonzero_in(yearly: [Precise], year: Int) -> Bool {
 
 // Whether these factors, for someone of this age, have each payment and state of the assumptions,
 // and no death that the moves don't allow.
-pub spec fn Factors.fits(self, assumptions: Assumptions, age: Int) -> Bool {
+pub spec fn Factors.fits(self, assumptions: Assumptions, life: Life, age: Int) -> Bool {
   transitions = assumptions.transitions
   @payments.size == assumptions.payment_count()
     and @deaths.size == transitions.states.size
     and every into, deaths in @deaths {
       every year in 0..deaths.size {
         if is_nonzero_in(deaths, year) {
-          transitions.has_death(transitions.states[into], age + year)
+          life == :member and transitions.has_death(transitions.states[into], age + year)
         }
       }
     }
@@ -42,9 +42,18 @@ pub spec fn Factors.fits(self, assumptions: Assumptions, age: Int) -> Bool {
 
 // Whether each state has factors for its own ages and no others, all of which fit the assumptions.
 pub spec fn FactorTable.fits(self, assumptions: Assumptions) -> Bool {
-  (every position, state in assumptions.transitions.states {
-    every age: Int { @has(position, age) == state.ages.has(age) }
-  }) and every key, factors in @entries { factors.fits(assumptions, key.1) }
+  @entries_fit(assumptions) and every position, state in assumptions.transitions.states {
+    every age: Int {
+      @has(position, age) == (state.ages.first <= age <= state.ages.last)
+    }
+  }
+}
+
+spec fn FactorTable.entries_fit(self, assumptions: Assumptions) -> Bool {
+  every key, factors in @entries {
+    assumptions.transitions.states.get(key.0) is some(state)
+      and factors.fits(assumptions, state.life, key.1)
+  }
 }
 
 pub spec fn FactorTable.has(self, state: Size, age: Int) -> Bool { @entries.has((state, age)) }
@@ -55,6 +64,7 @@ pub fn FactorTable.new(assumptions: Assumptions) -> FactorTable fails Refusal {
   proved require assumptions.is_sound()
 
   claim never panics
+  claim terminates
   claim succeeds and result.fits(assumptions)
 
   payments = assumptions.benefits.flat_map(benefit => benefit.payments)
@@ -62,7 +72,7 @@ pub fn FactorTable.new(assumptions: Assumptions) -> FactorTable fails Refusal {
   states = assumptions.transitions.states
   var compiled = FactorTable { entries: Map() }
   for age in reverse 0..=max_age {
-    invariant every key, factors in compiled.entries { factors.fits(assumptions, key.1) }
+    invariant compiled.entries_fit(assumptions)
     invariant every at, state in states {
       every other: Int {
         compiled.has(at, other) == (state.ages.has(other) and other > age)
@@ -70,7 +80,7 @@ pub fn FactorTable.new(assumptions: Assumptions) -> FactorTable fails Refusal {
     }
 
     for position, state in states {
-      invariant every key, factors in compiled.entries { factors.fits(assumptions, key.1) }
+      invariant compiled.entries_fit(assumptions)
       invariant every at, each in states {
         every other: Int {
           compiled.has(at, other)
@@ -100,13 +110,13 @@ fn FactorTable.from_next_age(
   proved require assumptions.transitions.states.has(state) and state.ages.has(age)
   proved require payments.size == assumptions.payment_count()
   proved require every payment in payments { assumptions.allows(payment) }
-  proved require every key, factors in @entries { factors.fits(assumptions, key.1) }
+  proved require @entries_fit(assumptions)
   proved require every at, next in assumptions.transitions.states {
     if next.ages.first <= age + 1 <= next.ages.last { @has(at, age + 1) }
   }
 
   claim never panics
-  claim succeeds and result.fits(assumptions, age)
+  claim succeeds and result.fits(assumptions, state.life, age)
 
   states = assumptions.transitions.states
   prove every other in states {
@@ -123,7 +133,7 @@ fn FactorTable.from_next_age(
   }
 
   for (to, chance) in assumptions.transitions.destinations(state, age) {
-    invariant factors.fits(assumptions, age)
+    invariant factors.fits(assumptions, state.life, age)
 
     if states[to].life == state.life {
       factors.add_later(@at(to, age + 1), Precise.of_rate(chance), delay: 1)
@@ -162,6 +172,13 @@ pub fn Factors.add_later(edit self, later: Factors, chance: Precise, delay: Size
 
 // Adds `scale` times each number of `part` to the year of `sum` that's `delay` years later.
 pub fn add_scaled(edit sum: Yearly, part: [Precise], scale: Precise, delay: Size = 0) {
+  claim sum.size
+    == if part.is_empty() or scale.is_zero() {
+      old sum.size
+    } else {
+      max(old sum.size, delay + part.size)
+    }
+
   claim if scale.is_finite() {
     every year in 0..sum.size {
       if is_nonzero_in(sum, year) {

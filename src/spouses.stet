@@ -3,7 +3,7 @@
 import ./factors { Yearly, add_scaled }
 import ./precise { Precise }
 import ./refusal { Refusal }
-import ./states { Transitions }
+import ./states { State, Transitions }
 import ./tables { Ages, Rate, Row, check_table, is_sound_table, max_age, rate_at }
 
 pub type Spouse =
@@ -48,20 +48,75 @@ spec fn LifeTable.is_sound(self) -> Bool {
   are_sound_chances(@deaths, @ages) and rate_at(@deaths, @ages.last) == 1
 }
 
-// Whether the rows are possible ones, and there's one for each age at which a spouse may be left.
-spec fn are_sound_marriages(marriages: [Marriage], transitions: Transitions) -> Bool {
-  chances = marriages.map(marriage => Row { ages: marriage.ages, rate: marriage.chance })
-  (every marriage in marriages { -150 <= marriage.age_difference <= 150 })
-    and are_sound_chances(chances, none)
-    and every state in transitions.states {
-      if transitions.may_leave_spouse(state) { are_sound_chances(chances, state.ages) }
-    }
+spec fn Marriage.is_possible(self) -> Bool {
+  @ages.are_possible() and 0 <= @chance <= 1 and -150 <= @age_difference <= 150
 }
 
-// Whether each of the two tables is sound, or left out.
-pub spec fn Spouses.is_sound(self, transitions: Transitions) -> Bool {
+// Whether no age is repeated, and there's a row for each age at which a spouse may be left.
+spec fn has_each_age_once(marriages: [Marriage], transitions: Transitions) -> Bool {
+  chances = marriages.map(marriage => Row { ages: marriage.ages, rate: marriage.chance })
+  is_sound_table(chances, none) and every state in transitions.states {
+    if transitions.may_leave_spouse(state) { is_sound_table(chances, state.ages) }
+  }
+}
+
+pub spec fn Spouses.has_sound_tables(self) -> Bool {
   (if @life_table is some(life) { life.is_sound() })
-    and (@marriages.is_empty() or are_sound_marriages(@marriages, transitions))
+    and every marriage in @marriages { marriage.is_possible() }
+}
+
+// All that's asked of the spouses' tables. Either may be left out.
+pub spec fn Spouses.is_sound(self, transitions: Transitions) -> Bool {
+  @has_sound_tables() and (@marriages.is_empty() or has_each_age_once(@marriages, transitions))
+}
+
+// Whether the table that this spouse needs is there, and has their age if it's known.
+pub spec fn Spouses.covers(self, spouse: Spouse) -> Bool {
+  match spouse {
+    :assumed => not @marriages.is_empty()
+    :nobody => true
+    :aged(age) => @life_table is some(life) and life.ages.first <= age <= life.ages.last
+  }
+}
+
+// Whether a member of this age today, who dies during the given year, can leave a spouse who's
+// `widowed_age` at the start of the next.
+pub spec fn Spouses.can_leave(
+  self,
+  spouse: Spouse,
+  member_age: Int,
+  year: Int,
+  widowed_age: Int,
+) -> Bool {
+  match spouse {
+    :assumed => any marriage in @marriages {
+      marriage.ages.first <= member_age + year <= marriage.ages.last
+        and marriage.chance > 0
+        and widowed_age == member_age + year + marriage.age_difference + 1
+    }
+    :nobody => false
+    :aged(age) => @life_table is some(life)
+      and year + 1 < life.years_left(age)
+      and widowed_age == age + year + 1
+  }
+}
+
+pub spec fn Spouses.has_one_marriage_at(self, age: Int) -> Bool {
+  @marriages.count(marriage => marriage.ages.first <= age <= marriage.ages.last) == 1
+}
+
+// A marriage table has each age at which a move can leave a spouse.
+pub proof fn marriages_have_each_death(
+  spouses: Spouses,
+  transitions: Transitions,
+  into: State,
+  age: Int,
+) {
+  require spouses.is_sound(transitions)
+    and transitions.states.has(into)
+    and transitions.has_death(into, age)
+
+  claim spouses.marriages.is_empty() or spouses.has_one_marriage_at(age)
 }
 
 pub fn Spouses.check(self, transitions: Transitions) fails Refusal {
@@ -79,7 +134,9 @@ pub fn Spouses.check(self, transitions: Transitions) fails Refusal {
 }
 
 fn check_marriages(marriages: [Marriage], transitions: Transitions) fails Refusal {
-  claim succeeds == are_sound_marriages(marriages, transitions)
+  claim succeeds
+    == (has_each_age_once(marriages, transitions)
+      and every marriage in marriages { marriage.is_possible() })
   claim never fails Refusal { reason: :over_one, .. }
 
   for marriage in marriages {
@@ -116,13 +173,88 @@ pub type SurvivorTable {
   alive: Map<Int, Yearly>,
   // By a member's age at the start of the year of their death, whom they're assumed to leave.
   assumed: Map<Int, Survivor>,
+  // The tables that those were compiled from.
+  pub readonly source: ProofOnly<Spouses>,
+}
+  claim @source.has_sound_tables()
+  claim fits_marriages(@assumed, @source.marriages)
+  claim @assumed.is_empty() == @source.marriages.is_empty()
+  claim if @source.life_table is some(life) {
+    fits_life_table(@alive, life)
+  } else {
+    @alive.is_empty()
+  }
+
+// The most years that a spouse of this age can start alive, counting this one.
+spec fn LifeTable.years_left(self, age: Int) -> Int {
+  decreases max(150 - age, 0)
+  claim 1 <= result <= max(151 - age, 1)
+
+  if 0 <= age < min(@ages.last, 150) and rate_at(@deaths, age) != 1 {
+    1 + @years_left(age + 1)
+  } else {
+    1
+  }
 }
 
-// The spouses' tables must have been checked.
+spec fn Marriage.leaves(self, survivor: Survivor, member_age: Int) -> Bool {
+  @ages.first <= member_age <= @ages.last
+    and survivor.age == member_age + @age_difference + 1
+    and survivor.chance.is_zero() == (@chance == 0)
+}
+
+spec fn fits_marriages(assumed: Map<Int, Survivor>, marriages: [Marriage]) -> Bool {
+  (every marriage in marriages {
+    every age in marriage.ages.first..=marriage.ages.last { assumed.has(age) }
+  })
+    and every age, survivor in assumed {
+      any marriage in marriages { marriage.leaves(survivor, age) }
+    }
+}
+
+spec fn fits_life_table(alive: Map<Int, Yearly>, life: LifeTable) -> Bool {
+  (every age: Int { alive.has(age) == life.ages.has(age) })
+    and every age, yearly in alive { yearly.size == life.years_left(age) }
+}
+
 pub fn SurvivorTable.new(spouses: Spouses) -> SurvivorTable {
+  proved require spouses.has_sound_tables()
+
+  claim never panics
+  claim identical(result.source, spouses)
+
+  SurvivorTable {
+    alive: spouses.life_table.map(life => life.survival()) else Map(),
+    assumed: assumed_survivors(spouses.marriages),
+    source: proof_only(spouses),
+  }
+}
+
+fn assumed_survivors(marriages: [Marriage]) -> Map<Int, Survivor> {
+  proved require every marriage in marriages { marriage.is_possible() }
+
+  claim fits_marriages(result, marriages) and result.is_empty() == marriages.is_empty()
+
   var assumed = Map<Int, Survivor>()
-  for marriage in spouses.marriages {
+  for at, marriage in marriages {
+    invariant every done in 0..at {
+      every age in marriages[done].ages.first..=marriages[done].ages.last { assumed.has(age) }
+    }
+
+    invariant every age, survivor in assumed {
+      any row in marriages { row.leaves(survivor, age) }
+    }
+
     for age in marriage.ages.first..=marriage.ages.last {
+      invariant every done in 0..at {
+        every other in marriages[done].ages.first..=marriages[done].ages.last { assumed.has(other) }
+      }
+
+      invariant every other in marriage.ages.first..age { assumed.has(other) }
+      invariant every other, survivor in assumed {
+        any row in marriages { row.leaves(survivor, other) }
+      }
+
       assumed[age] = Survivor {
         chance: Precise.of_rate(marriage.chance),
         age: age + marriage.age_difference + 1,
@@ -130,11 +262,14 @@ pub fn SurvivorTable.new(spouses: Spouses) -> SurvivorTable {
     }
   }
 
-  SurvivorTable { alive: spouses.life_table.map(life => life.survival()) else Map(), assumed }
+  prove if marriages.size > 0 { assumed.has(marriages[0].ages.first) }
+  assumed
 }
 
 // Refuses a spouse whom the tables don't cover.
 pub fn SurvivorTable.check(self, spouse: Spouse) fails Refusal {
+  claim succeeds == @source.covers(spouse)
+
   match spouse {
     :assumed => if @assumed.is_empty() {
       fail Refusal { reason: :missing_age, subject: marriages_label }
@@ -147,8 +282,17 @@ pub fn SurvivorTable.check(self, spouse: Spouse) fails Refusal {
 }
 
 // Returns who's left if a member of this age today dies during the given year, or none if nobody
-// can be. The spouse must have been checked.
+// can be.
 pub fn SurvivorTable.after_death(self, spouse: Spouse, member_age: Int, year: Size) -> Survivor? {
+  proved require @source.covers(spouse) and 0 <= member_age and member_age + year <= 150
+  proved require if spouse is :assumed { @source.has_one_marriage_at(member_age + year) }
+
+  claim never panics
+  claim every age: Int {
+    @source.can_leave(spouse, member_age, year, age)
+      == (result is some(survivor) and survivor.age == age)
+  }
+
   match spouse {
     :assumed => {
       survivor = @assumed.get(member_age + year)
@@ -164,8 +308,16 @@ pub fn SurvivorTable.after_death(self, spouse: Spouse, member_age: Int, year: Si
 }
 
 fn LifeTable.survival(self) -> Map<Int, Yearly> {
+  proved require @is_sound()
+
+  claim fits_life_table(result, self)
+
   var by_age = Map<Int, Yearly>(), from_next_age: Yearly = []
   for age in reverse @ages.first..=@ages.last {
+    invariant every other: Int { by_age.has(other) == (age < other <= @ages.last) }
+    invariant every other, yearly in by_age { yearly.size == @years_left(other) }
+    invariant from_next_age.size == if age == @ages.last { 0 } else { @years_left(age + 1) }
+
     death = rate_at(@deaths, age) else panic("a checked life table has all of its ages")
     var alive: Yearly = [precise.one]
     add_scaled(edit alive, from_next_age, Precise.of_rate(1 - death), delay: 1)
