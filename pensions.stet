@@ -1,5 +1,9 @@
 // Values promised pensions, for a program in C.
 
+// A panic would abort the batch job. So here and in src/, each guard has to be proved, and each
+// call of `panic` proved to be unreachable.
+must not panic
+
 import ./src/assumptions { Assumptions }
 import ./src/factors { FactorTable, Factors, Yearly, add_scaled, is_nonzero_in }
 import ./src/names
@@ -27,7 +31,8 @@ pub data Member {
 pub type Basis { assumptions: Assumptions, factors: FactorTable, survivors: SurvivorTable }
   // What's compiled comes from these very assumptions, which were checked.
   claim @assumptions.is_sound()
-  claim identical(@factors, FactorTable.new(@assumptions)) and @factors.fits(@assumptions)
+  claim if FactorTable.new(@assumptions) returns compiled { identical(@factors, compiled) }
+  claim @factors.fits(@assumptions)
   claim identical(@survivors.source, @assumptions.spouses)
 
 // Checks the assumptions and compiles them. The basis keeps its own copy of what it needs.
@@ -141,7 +146,6 @@ fn Basis.expected_payments(self, factors: Factors, amounts: [Francs]) -> List<Ye
   proved require factors.payments.size == @assumptions.payment_count()
   proved require amounts.size == @assumptions.amounts.size and amounts.all(amount => amount >= 0)
 
-  claim never panics
   claim succeeds and result.size == @assumptions.benefits.size
 
   var by_benefit = List<Yearly>(), next = 0

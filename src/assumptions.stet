@@ -65,7 +65,6 @@ pub spec fn Assumptions.payment_count(self) -> Int {
 }
 
 pub fn Assumptions.check(self) fails Refusal {
-  claim never panics
   claim succeeds == @is_sound()
   claim if succeeds { @has_every_share() }
   claim if fails Refusal { reason: :over_one, .. } { not @transitions.has_possible_chances() }

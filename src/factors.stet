@@ -63,7 +63,6 @@ pub spec fn FactorTable.has(self, state: Size, age: Int) -> Bool { @entries.has(
 pub fn FactorTable.new(assumptions: Assumptions) -> FactorTable fails Refusal {
   proved require assumptions.is_sound()
 
-  claim never panics
   claim terminates
   claim succeeds and result.fits(assumptions)
 
@@ -115,7 +114,6 @@ fn FactorTable.from_next_age(
     if next.ages.first <= age + 1 <= next.ages.last { @has(at, age + 1) }
   }
 
-  claim never panics
   claim succeeds and result.fits(assumptions, state.life, age)
 
   states = assumptions.transitions.states
@@ -200,7 +198,7 @@ fn due_now(payment: Payment, state: State, age: Int) -> Yearly {
   proved require state.ages.has(age)
   proved require if payment.state == state.name { is_sound_table(payment.shares, state.ages) }
 
-  claim never panics
+  claim result.is_empty() == (payment.state != state.name or rate_at(payment.shares, age) == 0)
 
   if payment.state != state.name { return [] }
   prove is_sound_table(payment.shares, state.ages)

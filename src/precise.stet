@@ -14,6 +14,8 @@ pub const zero = Precise { estimate: 0.0 }
 pub const one = Precise { estimate: 1.0 }
 
 pub fn Precise.of_rate(rate: Rate) -> Precise {
+  proved require rate >= 0
+
   claim result.is_finite()
   claim result.is_zero() == (rate == 0)
 

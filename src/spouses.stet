@@ -220,7 +220,6 @@ spec fn fits_life_table(alive: Map<Int, Yearly>, life: LifeTable) -> Bool {
 pub fn SurvivorTable.new(spouses: Spouses) -> SurvivorTable {
   proved require spouses.has_sound_tables()
 
-  claim never panics
   claim identical(result.source, spouses)
 
   SurvivorTable {
@@ -287,7 +286,6 @@ pub fn SurvivorTable.after_death(self, spouse: Spouse, member_age: Int, year: Si
   proved require @source.covers(spouse) and 0 <= member_age and member_age + year <= 150
   proved require if spouse is :assumed { @source.has_one_marriage_at(member_age + year) }
 
-  claim never panics
   claim every age: Int {
     @source.can_leave(spouse, member_age, year, age)
       == (result is some(survivor) and survivor.age == age)

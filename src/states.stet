@@ -179,7 +179,6 @@ pub fn Transitions.chance_of_staying(self, name: Str, age: Int) -> Rate? {
 pub fn Transitions.destinations(self, state: State, age: Int) -> List<(Size, Rate)> fails Refusal {
   proved require @is_sound() and @states.has(state) and state.ages.has(age)
 
-  claim never panics
   claim succeeds and every (to, chance) in result {
     to < @states.size
       and chance > 0

@@ -33,6 +33,8 @@ pub spec fn Valuation.adds_up(self) -> Bool {
 // Takes each benefit's unrounded payments by year. The totals are sums of rounded figures, so that
 // adding a benefit never moves a centime into or out of another.
 pub fn Valuation.new(expected: [List<Precise>], interest: Rate) -> Valuation fails Refusal {
+  proved require interest > -1
+
   claim if succeeds { result.adds_up() and result.benefits.size == expected.size }
 
   years = expected.map(yearly => yearly.size).max() else 0
