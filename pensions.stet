@@ -60,6 +60,36 @@ export fn compile(assumptions: Assumptions) -> Basis fails Refusal {
   }
 }
 
+// Whether a member is in this state at one of its ages, with a usable spouse and amounts.
+spec fn Member.is_sound_in(self, state: State, assumptions: Assumptions) -> Bool {
+  state.name.bytes == @state
+    and state.ages.first <= @age <= state.ages.last
+    and (if state.life == :member {
+      assumptions.spouses.covers(@spouse)
+    } else {
+      @spouse is not :aged(_)
+    })
+    and @amounts.size == assumptions.amounts.size
+    and every amount in @amounts { amount >= 0 }
+}
+
+// Whether a death during this year can leave a spouse at an age that their state lacks.
+spec fn Basis.strands_spouse(self, member: Member, into: State, year: Int) -> Bool {
+  any age: Int {
+    @assumptions.spouses.can_leave(member.spouse, member.age, year, age)
+      and not into.ages.first <= age <= into.ages.last
+  }
+}
+
+// Whether no spouse is stranded by a death that has a chance in the member's own factors.
+spec fn Basis.strands_nobody(self, member: Member, own: Factors) -> Bool {
+  every position, into in @assumptions.transitions.states {
+    every year in 0..own.deaths[position].size {
+      not (is_nonzero_in(own.deaths[position], year) and @strands_spouse(member, into, year))
+    }
+  }
+}
+
 // Returns a member's expected payments by year and their value today, split by benefit.
 export fn Basis.value(self, member: Member) -> Valuation fails Refusal {
   claim if succeeds {
@@ -70,6 +100,25 @@ export fn Basis.value(self, member: Member) -> Valuation fails Refusal {
     any state in @assumptions.transitions.states {
       state.name.bytes == member.state and state.ages.first <= member.age <= state.ages.last
     }
+  }
+
+  // Apart from figures that are too large, these are just the members who are valued.
+  spec transitions = @assumptions.transitions
+  claim (succeeds or fails Refusal { reason: :too_large, .. })
+    == any at, state in transitions.states {
+      member.is_sound_in(state, @assumptions)
+        and @strands_nobody(member, @factors.at(at, member.age))
+    }
+
+  // This says when that's sure to be so, by the assumptions alone.
+  claim if (any state in transitions.states { member.is_sound_in(state, @assumptions) })
+      and every into in transitions.states {
+        every year in 0..=150 {
+          not (transitions.has_death(into, member.age + year)
+            and @strands_spouse(member, into, year))
+        }
+      } {
+    succeeds or fails Refusal { reason: :too_large, .. }
   }
 
   name = member.state.utf8() else fail names.unknown("state", member.state.utf8_lossy())
@@ -118,6 +167,8 @@ fn Basis.with_survivor(self, own: Factors, member: Member) -> Factors fails Refu
   proved require own.fits(@assumptions, :spouse, member.age)
     or (own.fits(@assumptions, :member, member.age) and @assumptions.spouses.covers(member.spouse))
 
+  claim succeeds == @strands_nobody(member, own)
+  claim succeeds or fails Refusal { reason: :missing_age, .. }
   claim if succeeds { result.payments.size == own.payments.size }
 
   var both = own
@@ -132,6 +183,8 @@ fn Basis.with_survivor(self, own: Factors, member: Member) -> Factors fails Refu
         member.age + year,
       )
       survivor = @survivors.after_death(member.spouse, member.age, year) else continue
+      prove @assumptions.spouses.can_leave(member.spouse, member.age, year, survivor.age)
+      prove @strands_spouse(member, state, year) == not state.ages.has(survivor.age)
       state.check_age(survivor.age)
       both.add_later(@factors.at(position, survivor.age), death.times(survivor.chance), year + 1)
     }

@@ -35,12 +35,15 @@ pub spec fn Valuation.adds_up(self) -> Bool {
 pub fn Valuation.new(expected: [List<Precise>], interest: Rate) -> Valuation fails Refusal {
   proved require interest > -1
 
+  claim succeeds or fails Refusal { reason: :too_large, .. }
   claim if succeeds { result.adds_up() and result.benefits.size == expected.size }
 
   years = expected.map(yearly => yearly.size).max() else 0
   discount = Precise.ratio(Rate(1).units, i128(Rate(1).units) + interest.units)
   var benefits = List<BenefitValue>()
   for yearly in expected {
+    invariant every benefit in benefits { benefit.payments.size == years }
+
     var payments = yearly.map(paid => rounded(paid))
     payments.grow_to(years, 0)
     benefits.push(BenefitValue { value: rounded(present_value(yearly, discount)), payments })
@@ -48,6 +51,11 @@ pub fn Valuation.new(expected: [List<Precise>], interest: Rate) -> Valuation fai
 
   var payments = List<Francs>()
   for year in 0..years {
+    invariant payments.size == year
+    invariant every done, paid in payments {
+      paid == benefits.sum(benefit => benefit.payments[done])
+    }
+
     payments.push(sum_of(benefits.map(benefit => benefit.payments[year])))
   }
 
@@ -69,7 +77,8 @@ const half_margin = 1e-15
 const exact_below = 1e10
 
 fn rounded(figure: Precise) -> Francs fails Refusal {
-  claim if succeeds { result >= 0 }
+  claim if succeeds { result >= 0 } else { fails Refusal { reason: :too_large, .. } }
+  claim if 0.0 <= figure.float() < 1e10 { succeeds }
 
   francs = figure.float()
   if francs < exact_below {
@@ -84,7 +93,7 @@ fn rounded(figure: Precise) -> Francs fails Refusal {
 }
 
 fn sum_of(figures: [Francs]) -> Francs fails Refusal {
-  claim if succeeds { result == figures.sum() }
+  claim if succeeds { result == figures.sum() } else { fails Refusal { reason: :too_large, .. } }
 
   var sum = Francs(0)
   for figure in figures { sum = sum.checked_add(figure) else fail too_large() }
