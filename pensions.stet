@@ -102,6 +102,10 @@ export fn Basis.value(self, member: Member) -> Valuation fails Refusal {
     }
   }
 
+  claim if succeeds {
+    every benefit in result.benefits { benefit.is_never_negative() }
+  }
+
   // Apart from figures that are too large, these are just the members who are valued.
   spec transitions = @assumptions.transitions
   claim (succeeds or fails Refusal { reason: :too_large, .. })

@@ -146,6 +146,8 @@ fn FactorTable.from_next_age(
 pub fn FactorTable.at(self, state: Size, age: Int) -> read Factors {
   proved require @has(state, age)
 
+  claim identical(result, @entries[(state, age)])
+
   @entries.get((state, age)) else panic("a state's age is checked before its factors are read")
 }
 

@@ -292,6 +292,8 @@ pub fn State.label(self) -> Text { names.label("state", @name) }
 fn Move.chance_at(self, age: Int) -> Rate {
   proved require @chances.count(row => row.ages.first <= age <= row.ages.last) == 1
 
+  claim @chances.any(row => row.ages.first <= age <= row.ages.last and row.rate == result)
+
   tables.rate_at(@chances, age) else panic("a checked move has every age of its state")
 }
 

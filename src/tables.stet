@@ -15,7 +15,11 @@ pub data Ages { first: Int, last: Int }
 // A table is a list of rows, in any order. A row gives the same rate for each of its ages.
 pub data Row { ages: Ages, rate: Rate }
 
-pub fn Ages.has(self, age: Int) -> Bool { @first <= age <= @last }
+pub fn Ages.has(self, age: Int) -> Bool {
+  claim result == not (age < @first or age > @last)
+
+  @first <= age <= @last
+}
 
 pub spec fn Ages.are_possible(self) -> Bool { 0 <= @first <= @last <= 150 }
 

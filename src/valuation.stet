@@ -30,6 +30,10 @@ pub spec fn Valuation.adds_up(self) -> Bool {
     and every year, paid in @payments { paid == @benefits.sum(benefit => benefit.payments[year]) }
 }
 
+pub spec fn BenefitValue.is_never_negative(self) -> Bool {
+  @value >= 0 and every paid in @payments { paid >= 0 }
+}
+
 // Takes each benefit's unrounded payments by year. The totals are sums of rounded figures, so that
 // adding a benefit never moves a centime into or out of another.
 pub fn Valuation.new(expected: [List<Precise>], interest: Rate) -> Valuation fails Refusal {
@@ -37,12 +41,17 @@ pub fn Valuation.new(expected: [List<Precise>], interest: Rate) -> Valuation fai
 
   claim succeeds or fails Refusal { reason: :too_large, .. }
   claim if succeeds { result.adds_up() and result.benefits.size == expected.size }
+  claim if succeeds {
+    every benefit in result.benefits { benefit.is_never_negative() }
+  }
 
   years = expected.map(yearly => yearly.size).max() else 0
   discount = Precise.ratio(Rate(1).units, i128(Rate(1).units) + interest.units)
   var benefits = List<BenefitValue>()
   for yearly in expected {
-    invariant every benefit in benefits { benefit.payments.size == years }
+    invariant every benefit in benefits {
+      benefit.payments.size == years and benefit.is_never_negative()
+    }
 
     var payments = yearly.map(paid => rounded(paid))
     payments.grow_to(years, 0)
