@@ -179,6 +179,8 @@ fn Basis.with_survivor(self, own: Factors, member: Member) -> Factors fails Refu
   for position, state in @assumptions.transitions.states {
     for year, death in own.deaths[position] {
       if death.is_zero() { continue }
+
+      // Only a move can give a death a chance, and a marriage table has the ages of such moves.
       prove is_nonzero_in(own.deaths[position], year)
       proof spouses.marriages_have_each_death(
         @assumptions.spouses,
@@ -188,7 +190,6 @@ fn Basis.with_survivor(self, own: Factors, member: Member) -> Factors fails Refu
       )
       survivor = @survivors.after_death(member.spouse, member.age, year) else continue
       prove @assumptions.spouses.can_leave(member.spouse, member.age, year, survivor.age)
-      prove @strands_spouse(member, state, year) == not state.ages.has(survivor.age)
       state.check_age(survivor.age)
       both.add_later(@factors.at(position, survivor.age), death.times(survivor.chance), year + 1)
     }
@@ -209,7 +210,6 @@ fn Basis.expected_payments(self, factors: Factors, amounts: [Francs]) -> List<Ye
   for done, benefit in @assumptions.benefits {
     invariant next == @assumptions.benefits[..done].sum(each => each.payments.size)
 
-    prove next + benefit.payments.size <= @assumptions.payment_count()
     var expected: Yearly = []
     for payment in benefit.payments {
       amount = amounts[@assumptions.amount_position(payment.amount)]

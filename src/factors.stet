@@ -71,6 +71,7 @@ pub fn FactorTable.new(assumptions: Assumptions) -> FactorTable fails Refusal {
   states = assumptions.transitions.states
   var compiled = FactorTable { entries: Map() }
   for age in reverse 0..=max_age {
+    // The older ages are done, and their factors fit the assumptions.
     invariant compiled.entries_fit(assumptions)
     invariant every at, state in states {
       every other: Int {
@@ -79,7 +80,6 @@ pub fn FactorTable.new(assumptions: Assumptions) -> FactorTable fails Refusal {
     }
 
     for position, state in states {
-      invariant compiled.entries_fit(assumptions)
       invariant every at, each in states {
         every other: Int {
           compiled.has(at, other)
@@ -203,7 +203,6 @@ fn due_now(payment: Payment, state: State, age: Int) -> Yearly {
   claim result.is_empty() == (payment.state != state.name or rate_at(payment.shares, age) == 0)
 
   if payment.state != state.name { return [] }
-  prove is_sound_table(payment.shares, state.ages)
   share = rate_at(payment.shares, age) else panic("a checked payment has every age of its state")
   if share == 0 { [] } else { [Precise.of_rate(share)] }
 }

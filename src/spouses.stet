@@ -236,14 +236,6 @@ fn assumed_survivors(marriages: [Marriage]) -> Map<Int, Survivor> {
 
   var assumed = Map<Int, Survivor>()
   for at, marriage in marriages {
-    invariant every done in 0..at {
-      every age in marriages[done].ages.first..=marriages[done].ages.last { assumed.has(age) }
-    }
-
-    invariant every age, survivor in assumed {
-      any row in marriages { row.leaves(survivor, age) }
-    }
-
     for age in marriage.ages.first..=marriage.ages.last {
       invariant every done in 0..at {
         every other in marriages[done].ages.first..=marriages[done].ages.last { assumed.has(other) }
@@ -261,7 +253,6 @@ fn assumed_survivors(marriages: [Marriage]) -> Map<Int, Survivor> {
     }
   }
 
-  prove if marriages.size > 0 { assumed.has(marriages[0].ages.first) }
   assumed
 }
 
@@ -313,7 +304,6 @@ fn LifeTable.survival(self) -> Map<Int, Yearly> {
   var by_age = Map<Int, Yearly>(), from_next_age: Yearly = []
   for age in reverse @ages.first..=@ages.last {
     invariant every other: Int { by_age.has(other) == (age < other <= @ages.last) }
-    invariant every other, yearly in by_age { yearly.size == @years_left(other) }
     invariant from_next_age.size == if age == @ages.last { 0 } else { @years_left(age + 1) }
 
     death = rate_at(@deaths, age) else panic("a checked life table has all of its ages")

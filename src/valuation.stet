@@ -61,6 +61,8 @@ pub fn Valuation.new(expected: [List<Precise>], interest: Rate) -> Valuation fai
   var payments = List<Francs>()
   for year in 0..years {
     invariant payments.size == year
+
+    // Each year so far adds up.
     invariant every done, paid in payments {
       paid == benefits.sum(benefit => benefit.payments[done])
     }
