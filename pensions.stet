@@ -33,7 +33,10 @@ pub type Basis { assumptions: Assumptions, factors: FactorTable, survivors: Surv
   claim @assumptions.is_sound()
   claim if FactorTable.new(@assumptions) returns compiled { identical(@factors, compiled) }
   claim @factors.fits(@assumptions)
-  claim identical(@survivors.source, @assumptions.spouses)
+  claim if SurvivorTable.new(@assumptions.spouses) returns compiled {
+    identical(@survivors, compiled)
+  }
+  claim @survivors.fits(@assumptions.spouses)
 
 // Checks the assumptions and compiles them. The basis keeps its own copy of what it needs.
 export fn compile(assumptions: Assumptions) -> Basis fails Refusal {
@@ -148,7 +151,7 @@ export fn explain(refusal: Refusal) -> Text { refusal.text() }
 
 fn Basis.check_spouse(self, spouse: Spouse, state: State) fails Refusal {
   if state.life == :member {
-    @survivors.check(spouse)
+    @survivors.check(spouse, proof_only(@assumptions.spouses))
   } else if spouse is :aged(_) {
     // With two ages, there's no telling which of them is the survivor's.
     fail Refusal { reason: :wrong_life, subject: "a second age for someone in {state.label()}" }
@@ -175,6 +178,7 @@ fn Basis.with_survivor(self, own: Factors, member: Member) -> Factors fails Refu
   claim succeeds or fails Refusal { reason: :missing_age, .. }
   claim if succeeds { result.payments.size == own.payments.size }
 
+  spec source = @assumptions.spouses
   var both = own
   for position, state in @assumptions.transitions.states {
     for year, death in own.deaths[position] {
@@ -183,13 +187,14 @@ fn Basis.with_survivor(self, own: Factors, member: Member) -> Factors fails Refu
       // Only a move can give a death a chance, and a marriage table has the ages of such moves.
       prove is_nonzero_in(own.deaths[position], year)
       proof spouses.marriages_have_each_death(
-        @assumptions.spouses,
+        source,
         @assumptions.transitions,
         state,
         member.age + year,
       )
-      survivor = @survivors.after_death(member.spouse, member.age, year) else continue
-      prove @assumptions.spouses.can_leave(member.spouse, member.age, year, survivor.age)
+      survivor =
+        @survivors.after_death(member.spouse, member.age, year, proof_only(source)) else continue
+      prove source.can_leave(member.spouse, member.age, year, survivor.age)
       state.check_age(survivor.age)
       both.add_later(@factors.at(position, survivor.age), death.times(survivor.chance), year + 1)
     }

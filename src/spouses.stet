@@ -173,17 +173,7 @@ pub type SurvivorTable {
   alive: Map<Int, Yearly>,
   // By a member's age at the start of the year of their death, whom they're assumed to leave.
   assumed: Map<Int, Survivor>,
-  // The tables that those were compiled from.
-  pub readonly source: ProofOnly<Spouses>,
 }
-  claim @source.has_sound_tables()
-  claim fits_marriages(@assumed, @source.marriages)
-  claim @assumed.is_empty() == @source.marriages.is_empty()
-  claim if @source.life_table is some(life) {
-    fits_life_table(@alive, life)
-  } else {
-    @alive.is_empty()
-  }
 
 // The most years that a spouse of this age can start alive, counting this one.
 spec fn LifeTable.years_left(self, age: Int) -> Int {
@@ -217,15 +207,26 @@ spec fn fits_life_table(alive: Map<Int, Yearly>, life: LifeTable) -> Bool {
     and every age, yearly in alive { yearly.size == life.years_left(age) }
 }
 
+// Whether this has the ages of the spouses' tables and no others.
+pub spec fn SurvivorTable.fits(self, spouses: Spouses) -> Bool {
+  spouses.has_sound_tables()
+    and fits_marriages(@assumed, spouses.marriages)
+    and @assumed.is_empty() == spouses.marriages.is_empty()
+    and if spouses.life_table is some(life) {
+      fits_life_table(@alive, life)
+    } else {
+      @alive.is_empty()
+    }
+}
+
 pub fn SurvivorTable.new(spouses: Spouses) -> SurvivorTable {
   proved require spouses.has_sound_tables()
 
-  claim identical(result.source, spouses)
+  claim result.fits(spouses)
 
   SurvivorTable {
     alive: spouses.life_table.map(life => life.survival()) else Map(),
     assumed: assumed_survivors(spouses.marriages),
-    source: proof_only(spouses),
   }
 }
 
@@ -257,8 +258,10 @@ fn assumed_survivors(marriages: [Marriage]) -> Map<Int, Survivor> {
 }
 
 // Refuses a spouse whom the tables don't cover.
-pub fn SurvivorTable.check(self, spouse: Spouse) fails Refusal {
-  claim succeeds == @source.covers(spouse)
+pub fn SurvivorTable.check(self, spouse: Spouse, source: ProofOnly<Spouses>) fails Refusal {
+  proved require @fits(source)
+
+  claim succeeds == source.covers(spouse)
 
   match spouse {
     :assumed => if @assumed.is_empty() {
@@ -273,12 +276,19 @@ pub fn SurvivorTable.check(self, spouse: Spouse) fails Refusal {
 
 // Returns who's left if a member of this age today dies during the given year, or none if nobody
 // can be.
-pub fn SurvivorTable.after_death(self, spouse: Spouse, member_age: Int, year: Size) -> Survivor? {
-  proved require @source.covers(spouse) and 0 <= member_age and member_age + year <= 150
-  proved require if spouse is :assumed { @source.has_one_marriage_at(member_age + year) }
+pub fn SurvivorTable.after_death(
+  self,
+  spouse: Spouse,
+  member_age: Int,
+  year: Size,
+  source: ProofOnly<Spouses>,
+) -> Survivor? {
+  proved require @fits(source)
+  proved require source.covers(spouse) and 0 <= member_age and member_age + year <= 150
+  proved require if spouse is :assumed { source.has_one_marriage_at(member_age + year) }
 
   claim every age: Int {
-    @source.can_leave(spouse, member_age, year, age)
+    source.can_leave(spouse, member_age, year, age)
       == (result is some(survivor) and survivor.age == age)
   }
 
