@@ -38,7 +38,8 @@
 - Names are compared exactly. Amounts and shares can't be negative, and interest is more than -100%.
 - A known spouse dies independently of the member, and is neither divorced nor replaced.
 - If a spouse could be widowed at an age that their state lacks, that member is refused, and not the
-  assumptions. Someone who's already widowed is refused if they're given a spouse's age too.
+  assumptions. A death with a chance below about 1e-300 may be overlooked, and then pays nothing.
+- Someone who's already widowed is refused if they're given a spouse's age too.
 - A figure that doesn't fit in 64 bits of centimes is refused. From ten billion francs on, figures are
   good to about 15 digits.
 - The sample batch job reads plain comma-separated lines, with no quoting. It names each refused member,

@@ -79,24 +79,45 @@ interest below -85%, see the open question in [NOTES.md](NOTES.md).
 
 ## What's proved
 
-- Accepted assumptions have no move with a negative chance or an impossible age, and the chances of
-  leaving a state add up to at most one at every age, in exact decimals. Assumptions of which that's
-  true are never refused with the reason `over_one`.
-- In accepted assumptions, each move and payment has exactly one entry for each age of its state. The
-  spouses' life table has one for each of its ages, and ends with a chance of one.
-- In accepted assumptions, no state ends with people who have nowhere to go, and nobody can move into
-  a state at an age that it lacks. That leaves out a spouse's first state, which is only tested.
-- A member is only valued at an age that their state has.
-- The rounded values of the benefits add up exactly to the total, and so do each year's payments.
+- **No table or member makes the library panic.** No index, sum or lookup rests on a check at run time.
+  That leaves out running out of memory, and the names and constants under "Call it", which are
+  checked on every call from C.
+- **Assumptions are accepted exactly when all of this holds:**
+  - Every age is within 0 to 150, and no range is backwards. No table repeats an age or has a negative
+    rate, even a marriage table that no move uses.
+  - The chances of leaving a state add up to at most one at every age, in exact decimals. Assumptions
+    of which that's true are never refused with the reason `over_one`.
+  - Each move and payment has an entry for each age of its state.
+  - A spouses' life table has each of its ages, with no chance over one, and ends with a chance of one.
+  - A marriage table, unless it's empty, has each age of every member's state with a move to a spouse's.
+    It has no chance over one, and no age difference over 150 years.
+  - No state ends with people who have nowhere to go, and nobody can move into a state at an age that
+    it lacks. A spouse's first state depends on the member, and is covered below.
+  - No move leads back to its own state or from a spouse's to a member's, and a `next` state is the same
+    person's.
+  - Each name that's used is declared, and none twice. Interest is more than -100%.
+- **A basis's factors are compiled from its own accepted assumptions.** Each state has factors for its
+  own ages and no others, and they give a death a chance only at an age at which some move does.
+- **A member is valued exactly when all of this holds,** unless they're refused as `too_large`:
+  - Their state is declared and has their age. They have each amount, and none is negative.
+  - A known spouse's age is in the life table, and an assumed spouse has a marriage table. Someone in a
+    spouse's state needs neither, but has no second age.
+  - No death that has a chance in their factors can leave a spouse at an age that the spouse's state
+    lacks. That the factors have every death that's possible for that member, and no other, is only
+    tested.
+- **The rounded values of the benefits add up exactly to the total,** and so do each year's payments.
+  None is negative.
 
 ## What's only tested
 
-- That sound assumptions and members are accepted.
-- The figures themselves, including a spouse's, and their rounding. They're worked out in pairs of
-  64-bit floats. Tests compare them with cases worked by hand, and on generated plans with a model
-  that follows each household year by year in exact fractions. That includes figures that are put on
-  half a centime, and just short of it.
-- That the marriage table has no gaps, and that a spouse isn't widowed at an age that the state lacks.
-- That bad input is refused without stopping the caller. Indexes and sums that aren't proved are
-  checked at run time.
+- The figures themselves, including when a spouse is paid, their rounding and the number of years
+  listed. They're worked out in pairs of 64-bit floats. Tests compare them with cases worked by hand,
+  and with a model that follows each household year by year in exact fractions. Its plans are drawn,
+  with one to nine states at ages from 0 to 150. Some figures are put on half a centime, and just short
+  of it.
+- That `too_large` is only given for figures that don't fit, or in the corner that NOTES.md describes
+  for interest below -85%.
+- That a refusal's reason, subject and age name a fault that the input really has. Tests spoil each part
+  of a plan or a member, and compare the answer with their own list of its faults.
+- What `read_rate`, `read_francs` and `explain` return.
 - The C callers, and sharing a basis among threads.
