@@ -86,7 +86,7 @@ interest below -85%, see the open question in [NOTES.md](NOTES.md).
   - Every age is within 0 to 150, and no range is backwards. No table repeats an age or has a negative
     rate, even a marriage table that no move uses.
   - The chances of leaving a state add up to at most one at every age, in exact decimals. Assumptions
-    of which that's true are never refused with the reason `over_one`.
+    that keep these first two rules are never refused with the reason `over_one`.
   - Each move and payment has an entry for each age of its state.
   - A spouses' life table has each of its ages, with no chance over one, and ends with a chance of one.
   - A marriage table, unless it's empty, has each age of every member's state with a move to a spouse's.
@@ -95,7 +95,7 @@ interest below -85%, see the open question in [NOTES.md](NOTES.md).
     it lacks. A spouse's first state depends on the member, and is covered below.
   - No move leads back to its own state or from a spouse's to a member's, and a `next` state is the same
     person's.
-  - Each name that's used is declared, and none twice. Interest is more than -100%.
+  - Each name that's used is declared, and none is declared twice. Interest is more than -100%.
 - **A basis's factors are compiled from its own accepted assumptions.** Each state has factors for its
   own ages and no others, and they give a death a chance only at an age at which some move does.
 - **A member is valued exactly when all of this holds,** unless they're refused as `too_large`:
