@@ -44,7 +44,8 @@ pub fn Precise.plus(self, other: Precise) -> Precise {
 }
 
 pub fn Precise.times(self, other: Precise) -> Precise {
-  claim if @is_finite() and other.is_zero() { result.is_zero() }
+  // What's possible never becomes impossible, however unlikely it is.
+  claim result.is_zero() == (@is_zero() or other.is_zero())
 
   // mul_add doesn't round its product, so `lost` is exact.
   estimate = @estimate * other.estimate

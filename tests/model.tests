@@ -177,6 +177,14 @@ fn exceeds(benefits: [Figures], francs: Int) -> Bool {
   totals.any(total => Fraction(francs).is_below(total))
 }
 
+// Whether interest could magnify a chance that's too small for a float, as README.md describes.
+fn may_be_imprecise(plan: Assumptions, benefits: [Figures]) -> Bool {
+  if plan.interest >= -0.85 { return false }
+  var tiny = Fraction(1)
+  for _ in 0..270 { tiny = tiny.over(Fraction(10)) }
+  benefits.any(figures => figures.payments.any(paid => paid.is_positive() and paid.is_below(tiny)))
+}
+
 fn expect_figures(valuation: Valuation, benefits: [Figures]) {
   years = years_due(benefits)
   expect valuation.benefits.size == benefits.size and valuation.payments.size == years
@@ -201,7 +209,7 @@ fn expect_member_as_modeled(basis: Basis, plan: Assumptions, member: Member) {
   top = Int.max_value() / 100
   benefits = modeled(plan, member, years)
   valuation = basis.value(member) catch Refusal { reason: :too_large, .. } {
-    expect exceeds(benefits, top - 100)
+    expect exceeds(benefits, top - 100) or may_be_imprecise(plan, benefits)
     return
   }
 

@@ -1,11 +1,14 @@
 // Chances that are too small for a float, which takes some 26 years that hardly anyone survives.
 
+import random
+import ./model { expect_as_modeled }
+import ./shapes { any_members }
 import /pensions { Member, compile, explain }
-import /src/assumptions { Assumptions }
-import /src/samples { ages, retirement, row }
+import /src/assumptions { Assumptions, Benefit }
+import /src/samples { ages, flat, retirement, row }
 import /src/spouses { LifeTable, Marriage, Spouse, Spouses }
 import /src/states { Move, State }
-import /src/tables { Rate }
+import /src/tables { Rate, Row }
 
 const nearly_one = Rate(0.999999999999)
 
@@ -49,4 +52,32 @@ fn widowed_up_to(last_age: Int) -> Assumptions {
   }
 
   plan
+}
+
+fn any_small_rate(edit rng: random.Rng) -> Rate {
+  Rate.units(1 + rng.below(10.pow([0, 1, 2, 3, 4, 11][rng.below(6)])))
+}
+
+fn any_deaths(edit rng: random.Rng, last_age: Int) -> List<Row> {
+  [row(60, last_age - 1, 1 - any_small_rate(edit rng)), row(last_age, last_age, 1)]
+}
+
+test "a plan that hardly anyone survives agrees with the model" (seed: u32) {
+  var rng = random.new(seed)
+  last_age = if rng.chance(0.8) { 101 } else { rng.between(70, 100) }
+  var plan = widowed_up_to(last_age)
+  plan.transitions.moves[0].chances = any_deaths(edit rng, 100)
+  plan.transitions.moves[1].chances = any_deaths(edit rng, last_age)
+  plan.spouses.life_table = LifeTable { ages: ages(60, 101), deaths: any_deaths(edit rng, 101) }
+  plan.spouses.marriages[0].chance = any_small_rate(edit rng)
+  plan.benefits.push(Benefit { name: "own", payments: [flat("retired", "pension", 1)] })
+  for edit benefit in plan.benefits {
+    first_paid = rng.between(60, 100)
+    share = Rate.units(10.pow(rng.below(19)))
+    benefit.payments[0].shares = [row(0, first_paid - 1, 0), row(first_paid, 150, share)]
+  }
+
+  if rng.chance(0.7) { plan.interest = any_small_rate(edit rng) - 1 }
+  members = plan.transitions.states.flat_map(state => any_members(edit rng, plan, state))
+  expect_as_modeled(plan, members)
 }
