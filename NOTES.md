@@ -9,10 +9,9 @@
   birth, the caller compiles a basis for each group.
 - **Can one death bring both a spouse's pension and a sum that's due with or without a spouse?** Not in
   the same year, since a death is one move, to one state. Such a sum needs a basis of its own.
-- **Does anyone need interest below -85%?** A chance below about 1e-300 loses its digits, or counts as
-  zero. Only such a rate could make it matter to a value, which could then be far too low or too high.
-  One that comes out negative is refused as too large. Keeping those chances would make every fund take
-  about half as long again, and refuse some members who are valued now.
+- **Does anyone need interest below -85%?** Such a rate can make a chance below about 1e-300 count, and
+  the member is then refused. Floats with a wider range would value them, but made every fund take 1.7
+  times as long when tried.
 
 ## What must always hold
 1. The chances of leaving a state never add up to more than one at any age, not even in the last
@@ -38,7 +37,7 @@
 - Names are compared exactly. Amounts and shares can't be negative, and interest is more than -100%.
 - A known spouse dies independently of the member, and is neither divorced nor replaced.
 - If a spouse could be widowed at an age that their state lacks, that member is refused, and not the
-  assumptions. A death with a chance below about 1e-300 may be overlooked, and then pays nothing.
+  assumptions.
 - Someone who's already widowed is refused if they're given a spouse's age too.
 - A figure that doesn't fit in 64 bits of centimes is refused. From ten billion francs on, figures are
   good to about 15 digits.

@@ -74,8 +74,10 @@ rounded to the nearest centime. Halves go up, so 70% of 36,580.95 is 25,606.67. 
 - A figure that falls short of the half by less than one part in ten million million (10^13) of
   itself may go either way.
 
-A value is discounted from the unrounded payments, and totals are sums of rounded figures. For
-interest below -85%, see the open question in [NOTES.md](NOTES.md).
+A value is discounted from the unrounded payments, and totals are sums of rounded figures.
+
+A chance below about 1e-300 loses its digits, which only interest below -85% can make count. Where it
+might, the member is refused as `too_large`, for "the rounding error in a value".
 
 ## What's proved
 
@@ -115,8 +117,7 @@ interest below -85%, see the open question in [NOTES.md](NOTES.md).
   and with a model that follows each household year by year in exact fractions. Its plans are drawn,
   with one to nine states at ages from 0 to 150. Some figures are put on half a centime, and just short
   of it.
-- That `too_large` is only given for figures that don't fit, or in the corner that NOTES.md describes
-  for interest below -85%.
+- That `too_large` is only given for figures that don't fit, or in the corner that "Rounding" describes.
 - That a refusal's reason, subject and age name a fault that the input really has. Tests spoil each part
   of a plan or a member, and compare the answer with their own list of its faults.
 - What `read_rate`, `read_francs` and `explain` return.

@@ -7,8 +7,14 @@ import ./tables { Rate }
 
 // Stands for `estimate + correction`. After n steps, a plain float can be off by n parts in 10^16,
 // and this by about the square of that. That relies on no number being negative, so that nothing
-// cancels. Like a float, it loses numbers below about 1e-300.
+// cancels.
+//
+// A product below `smallest` is the exception. Its estimate is raised to that, so that it isn't
+// taken for zero, and its correction cancels the difference, which loses its digits.
 pub type Precise { estimate: F64, correction: F64 = 0.0 }
+
+// Much below this, a correction would be too small for a float.
+const smallest = 1e-300
 
 pub const zero = Precise { estimate: 0.0 }
 pub const one = Precise { estimate: 1.0 }
@@ -47,8 +53,11 @@ pub fn Precise.times(self, other: Precise) -> Precise {
   // What's possible never becomes impossible, however unlikely it is.
   claim result.is_zero() == (@is_zero() or other.is_zero())
 
-  // mul_add doesn't round its product, so `lost` is exact.
-  estimate = @estimate * other.estimate
+  product = @estimate * other.estimate
+  raised = if product < smallest { smallest } else { product }
+  estimate = if @is_zero() | other.is_zero() { 0.0 } else { raised }
+
+  // mul_add doesn't round its product, so `lost` is exact unless the estimate was raised.
   lost = @estimate.mul_add(other.estimate, -estimate)
   correction = @estimate.mul_add(other.correction, @correction.mul_add(other.estimate, lost))
   Precise { estimate, correction }
@@ -60,6 +69,10 @@ pub spec fn Precise.is_finite(self) -> Bool { @estimate.is_finite() }
 
 // Returns the nearest float, which isn't finite if the number is too large for one.
 pub fn Precise.float(self) -> F64 { @estimate + @correction }
+
+// Whether the correction is too large to come from rounding, or to be overlooked. That's so once a
+// product that lost its digits has been multiplied until it counts.
+pub fn Precise.has_lost_digits(self) -> Bool { @correction.abs() > 1e-6 * max(@estimate, 1.0) }
 
 // A number of over 53 bits doesn't fit in a float, but each of these two parts does, up to 85 bits.
 fn whole(number: i128) -> Precise {

@@ -73,9 +73,17 @@ pub fn Valuation.new(expected: [List<Precise>], interest: Rate) -> Valuation fai
   Valuation { total: sum_of(benefits.map(benefit => benefit.value)), payments, benefits }
 }
 
-fn present_value(yearly: [Precise], discount: Precise) -> Precise {
+fn present_value(yearly: [Precise], discount: Precise) -> Precise fails Refusal {
   var value = precise.zero
-  for paid in reverse yearly { value = paid.plus(discount.times(value)) }
+  for paid in reverse yearly {
+    value = paid.plus(discount.times(value))
+
+    // Interest near -100% can make a chance count that's too small for a float.
+    if value.has_lost_digits() {
+      fail Refusal { reason: :too_large, subject: "the rounding error in a value" }
+    }
+  }
+
   value
 }
 
@@ -94,9 +102,6 @@ fn rounded(figure: Precise) -> Francs fails Refusal {
   francs = figure.float()
   if francs < exact_below {
     centimes = francs * 100.0 * (1.0 + half_margin)
-
-    // Interest near -100% can blow up the error in a chance that's too small for a float, until it
-    // outweighs the figure. That's the only way for one to come out negative.
     return Francs.units(centimes.round().to_int(low: 0) else fail too_large())
   }
 
