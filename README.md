@@ -99,14 +99,14 @@ might, the member is refused as `too_large`, for "the rounding error in a value"
     person's.
   - Each name that's used is declared, and none is declared twice. Interest is more than -100%.
 - **A basis's factors are compiled from its own accepted assumptions.** Each state has factors for its
-  own ages and no others, and they give a death a chance only at an age at which some move does.
+  own ages and no others, and they give a chance to just those deaths by a move to a spouse's state that
+  the moves make possible.
 - **A member is valued exactly when all of this holds,** unless they're refused as `too_large`:
   - Their state is declared and has their age. They have each amount, and none is negative.
   - A known spouse's age is in the life table, and an assumed spouse has a marriage table. Someone in a
     spouse's state needs neither, but has no second age.
-  - No death that has a chance in their factors can leave a spouse at an age that the spouse's state
-    lacks. That the factors have every death that's possible for that member, and no other, is only
-    tested.
+  - No death that's possible for them, however unlikely, can leave a spouse at an age that the spouse's
+    state lacks.
 - **The rounded values of the benefits add up exactly to the total,** and so do each year's payments.
   None is negative.
 

@@ -84,11 +84,12 @@ spec fn Basis.strands_spouse(self, member: Member, into: State, year: Int) -> Bo
   }
 }
 
-// Whether no spouse is stranded by a death that has a chance in the member's own factors.
-spec fn Basis.strands_nobody(self, member: Member, own: Factors) -> Bool {
-  every position, into in @assumptions.transitions.states {
-    every year in 0..own.deaths[position].size {
-      not (is_nonzero_in(own.deaths[position], year) and @strands_spouse(member, into, year))
+// Whether no spouse is stranded by any death that's possible for a member who's in this state.
+spec fn Basis.strands_nobody(self, member: Member, state: State) -> Bool {
+  every into in @assumptions.transitions.states {
+    every year: Int {
+      not (@assumptions.transitions.can_die(state, member.age, into, year)
+        and @strands_spouse(member, into, year))
     }
   }
 }
@@ -111,11 +112,9 @@ export fn Basis.value(self, member: Member) -> Valuation fails Refusal {
 
   // Apart from figures that are too large, these are just the members who are valued.
   spec transitions = @assumptions.transitions
-  claim (succeeds or fails Refusal { reason: :too_large, .. })
-    == any at, state in transitions.states {
-      member.is_sound_in(state, @assumptions)
-        and @strands_nobody(member, @factors.at(at, member.age))
-    }
+  claim (succeeds or fails Refusal { reason: :too_large, .. }) == any state in transitions.states {
+    member.is_sound_in(state, @assumptions) and @strands_nobody(member, state)
+  }
 
   // This says when that's sure to be so, by the assumptions alone.
   claim if (any state in transitions.states { member.is_sound_in(state, @assumptions) })
@@ -135,7 +134,7 @@ export fn Basis.value(self, member: Member) -> Valuation fails Refusal {
   @check_spouse(member.spouse, state)
   @check_amounts(member.amounts)
 
-  factors = @with_survivor(@factors.at(position, member.age), member)
+  factors = @with_survivor(@factors.at(position, member.age), member, proof_only(state))
   Valuation.new(@expected_payments(factors, member.amounts), @assumptions.interest)
 }
 
@@ -169,12 +168,13 @@ fn Basis.check_amounts(self, amounts: [Francs]) fails Refusal {
 }
 
 // Adds to a member's own factors those of the spouse who may be left in each year.
-fn Basis.with_survivor(self, own: Factors, member: Member) -> Factors fails Refusal {
-  proved require member.age >= 0
+fn Basis.with_survivor(self, own: Factors, member: Member, from: ProofOnly<State>) -> Factors
+    fails Refusal {
+  proved require member.age >= 0 and own.has_deaths_of(@assumptions.transitions, from, member.age)
   proved require own.fits(@assumptions, :spouse, member.age)
     or (own.fits(@assumptions, :member, member.age) and @assumptions.spouses.covers(member.spouse))
 
-  claim succeeds == @strands_nobody(member, own)
+  claim succeeds == @strands_nobody(member, from)
   claim succeeds or fails Refusal { reason: :missing_age, .. }
   claim if succeeds { result.payments.size == own.payments.size }
 

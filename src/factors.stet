@@ -3,7 +3,7 @@
 import ./assumptions { Assumptions, Payment }
 import ./precise { Precise }
 import ./refusal { Refusal }
-import ./states { Life, State }
+import ./states { Life, State, Transitions }
 import ./tables { is_sound_table, max_age, rate_at }
 
 // A number for each year from now, where year 0 starts today. It's zero after its last item.
@@ -40,6 +40,15 @@ pub spec fn Factors.fits(self, assumptions: Assumptions, life: Life, age: Int) -
     }
 }
 
+// Whether these factors give a chance to just the deaths that are possible from this state and age.
+pub spec fn Factors.has_deaths_of(self, transitions: Transitions, from: State, age: Int) -> Bool {
+  @deaths.size == transitions.states.size and every at, into in transitions.states {
+    every year: Int {
+      is_nonzero_in(@deaths[at], year) == transitions.can_die(from, age, into, year)
+    }
+  }
+}
+
 // Whether each state has factors for its own ages and no others, all of which fit the assumptions.
 pub spec fn FactorTable.fits(self, assumptions: Assumptions) -> Bool {
   @entries_fit(assumptions) and every position, state in assumptions.transitions.states {
@@ -53,6 +62,7 @@ spec fn FactorTable.entries_fit(self, assumptions: Assumptions) -> Bool {
   every key, factors in @entries {
     assumptions.transitions.states.get(key.0) is some(state)
       and factors.fits(assumptions, state.life, key.1)
+      and factors.has_deaths_of(assumptions.transitions, state, key.1)
   }
 }
 
@@ -115,6 +125,7 @@ fn FactorTable.from_next_age(
   }
 
   claim succeeds and result.fits(assumptions, state.life, age)
+  claim succeeds and result.has_deaths_of(assumptions.transitions, state, age)
 
   states = assumptions.transitions.states
   prove every other in states {
@@ -130,8 +141,22 @@ fn FactorTable.from_next_age(
     deaths: List.filled(states.size, Yearly()),
   }
 
-  for (to, chance) in assumptions.transitions.destinations(state, age) {
+  destinations = assumptions.transitions.destinations(state, age)
+  for done, (to, chance) in destinations {
     invariant factors.fits(assumptions, state.life, age)
+
+    // The deaths so far are those that begin with one of the destinations so far.
+    invariant every at, into in states {
+      every year: Int {
+        is_nonzero_in(factors.deaths[at], year) == any i in 0..done {
+          if states[destinations[i].0].life == state.life {
+            assumptions.transitions.can_die(states[destinations[i].0], age + 1, into, year - 1)
+          } else {
+            destinations[i].0 == at and year == 0
+          }
+        }
+      }
+    }
 
     if states[to].life == state.life {
       factors.add_later(@at(to, age + 1), Precise.of_rate(chance), delay: 1)
@@ -156,13 +181,11 @@ pub fn Factors.add_later(edit self, later: Factors, chance: Precise, delay: Size
   proved require later.payments.size == @payments.size and later.deaths.size == @deaths.size
 
   claim @payments.size == later.payments.size and @deaths.size == later.deaths.size
-  claim if chance.is_finite() {
-    every at, deaths in @deaths {
-      every year in 0..deaths.size {
-        if is_nonzero_in(deaths, year) {
-          is_nonzero_in((old @deaths)[at], year) or is_nonzero_in(later.deaths[at], year - delay)
-        }
-      }
+  claim every at, deaths in @deaths {
+    every year: Int {
+      is_nonzero_in(deaths, year)
+        == (is_nonzero_in((old @deaths)[at], year)
+          or (not chance.is_zero() and is_nonzero_in(later.deaths[at], year - delay)))
     }
   }
 
@@ -179,12 +202,10 @@ pub fn add_scaled(edit sum: Yearly, part: [Precise], scale: Precise, delay: Size
       max(old sum.size, delay + part.size)
     }
 
-  claim if scale.is_finite() {
-    every year in 0..sum.size {
-      if is_nonzero_in(sum, year) {
-        is_nonzero_in(old sum, year) or is_nonzero_in(part, year - delay)
-      }
-    }
+  claim every year: Int {
+    is_nonzero_in(sum, year)
+      == (is_nonzero_in(old sum, year)
+        or (not scale.is_zero() and is_nonzero_in(part, year - delay)))
   }
 
   // Years in which nothing is expected shouldn't make the sum longer.

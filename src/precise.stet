@@ -12,6 +12,7 @@ import ./tables { Rate }
 // A product below `smallest` is the exception. Its estimate is raised to that, so that it isn't
 // taken for zero, and its correction cancels the difference, which loses its digits.
 pub type Precise { estimate: F64, correction: F64 = 0.0 }
+  claim not @estimate < 0.0
 
 // Much below this, a correction would be too small for a float.
 const smallest = 1e-300
@@ -22,17 +23,16 @@ pub const one = Precise { estimate: 1.0 }
 pub fn Precise.of_rate(rate: Rate) -> Precise {
   proved require rate >= 0
 
-  claim result.is_finite()
   claim result.is_zero() == (rate == 0)
 
   Precise.ratio(rate.units, Rate(1).units)
 }
 
 pub fn Precise.ratio(numerator: i128, denominator: i128) -> Precise {
-  require numerator >= 0, denominator > 0
+  require 0 <= numerator <= u64.max_value(), 0 < denominator <= u64.max_value()
 
-  top = whole(numerator)
-  bottom = whole(denominator)
+  top = whole(u64(numerator))
+  bottom = whole(u64(denominator))
   estimate = top.estimate / bottom.estimate
   remainder = bottom.estimate.mul_add(-estimate, top.estimate)
     + bottom.correction.mul_add(-estimate, top.correction)
@@ -40,7 +40,7 @@ pub fn Precise.ratio(numerator: i128, denominator: i128) -> Precise {
 }
 
 pub fn Precise.plus(self, other: Precise) -> Precise {
-  claim if @is_zero() and other.is_zero() { result.is_zero() }
+  claim result.is_zero() == (@is_zero() and other.is_zero())
 
   // This is Knuth's two-sum, in which `lost` is exact.
   estimate = @estimate + other.estimate
@@ -65,8 +65,6 @@ pub fn Precise.times(self, other: Precise) -> Precise {
 
 pub fn Precise.is_zero(self) -> Bool { @estimate == 0.0 }
 
-pub spec fn Precise.is_finite(self) -> Bool { @estimate.is_finite() }
-
 // Returns the nearest float, which isn't finite if the number is too large for one.
 pub fn Precise.float(self) -> F64 { @estimate + @correction }
 
@@ -74,8 +72,9 @@ pub fn Precise.float(self) -> F64 { @estimate + @correction }
 // product that lost its digits has been multiplied until it counts.
 pub fn Precise.has_lost_digits(self) -> Bool { @correction.abs() > 1e-6 * max(@estimate, 1.0) }
 
-// A number of over 53 bits doesn't fit in a float, but each of these two parts does, up to 85 bits.
-fn whole(number: i128) -> Precise {
-  low = number % (1 << 32)
-  Precise { estimate: F64(number - low) }.plus(Precise { estimate: F64(low) })
+// A number of over 53 bits doesn't fit in a float, but each of these two parts does.
+fn whole(number: u64) -> Precise {
+  high = F64(u32(number >> 32)) * F64(1 << 32)
+  low = F64(u32.wrap(number))
+  Precise { estimate: high }.plus(Precise { estimate: low })
 }

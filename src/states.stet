@@ -133,6 +133,36 @@ pub spec fn Transitions.has_death(self, into: State, age: Int) -> Bool {
   }
 }
 
+spec fn Move.leads(self, from: State, age: Int, to: State) -> Bool {
+  @from == from.name
+    and @to == to.name
+    and @chances.any(row => row.ages.first <= age <= row.ages.last and row.rate > 0)
+}
+
+// Whether someone who starts a year at this age can start the next in `to`, by a move or by making
+// none.
+pub spec fn Transitions.can_reach(self, from: State, age: Int, to: State) -> Bool {
+  (any move in @moves { move.leads(from, age, to) })
+    or (@sum_of_chances(from.name, age) < 1_000_000_000_000
+      and if age == from.ages.last { from.next == to.name } else { from.name == to.name })
+}
+
+// Whether someone who's in a state at this age can die during the given year from now, by a move
+// into this spouse's state.
+pub spec fn Transitions.can_die(self, from: State, age: Int, into: State, year: Int) -> Bool {
+  decreases max(year, 0)
+
+  if year <= 0 {
+    year == 0 and into.life != from.life and @can_reach(from, age, into)
+  } else {
+    any next in @states {
+      next.life == from.life
+        and @can_reach(from, age, next)
+        and @can_die(next, age + 1, into, year - 1)
+    }
+  }
+}
+
 pub fn Transitions.check(self) fails Refusal {
   claim succeeds == @is_sound()
   claim if fails Refusal { reason: :over_one, .. } { not @has_possible_chances() }
@@ -189,8 +219,16 @@ pub fn Transitions.destinations(self, state: State, age: Int) -> List<(Size, Rat
       }
   }
 
+  claim succeeds and every at, to in @states {
+    result.any(each => each.0 == at) == @can_reach(state, age, to)
+  }
+
   var found = List<(Size, Rate)>()
-  for move in @moves {
+  for done, move in @moves {
+    invariant every at, to in @states {
+      found.any(each => each.0 == at) == any i in 0..done { @moves[i].leads(state, age, to) }
+    }
+
     if move.from == state.name and move.to is some(name) and move.chance_at(age) > 0 {
       found.push((@position(name), move.chance_at(age)))
     }
