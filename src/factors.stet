@@ -81,8 +81,10 @@ pub fn FactorTable.new(assumptions: Assumptions) -> FactorTable fails Refusal {
   states = assumptions.transitions.states
   var compiled = FactorTable { entries: Map() }
   for age in reverse 0..=max_age {
-    // The older ages are done, and their factors fit the assumptions.
+    // The factors so far fit the assumptions.
     invariant compiled.entries_fit(assumptions)
+
+    // The older ages are done.
     invariant every at, state in states {
       every other: Int {
         compiled.has(at, other) == (state.ages.has(other) and other > age)
