@@ -72,6 +72,27 @@ $work/mixed:6: bad amount
 $work/mixed:7: expected 6 cells" sample/tables.csv "$work/mixed"
 diff sample/values.csv "$work/out"
 
+# A line with zero bytes in it, as a crash can leave, is neither cut short nor skipped.
+{
+  head -n 1 sample/members.csv
+  echo 'Middle,working,25,assumed,28000,62@00'
+  echo 'End,working,25,assumed,28000,620@@'
+  echo '@@@@'
+  tail -n +2 sample/members.csv
+} | tr @ '\000' >"$work/zeros"
+batch 1 "$work/zeros:2: has a zero byte
+$work/zeros:3: has a zero byte
+$work/zeros:4: has a zero byte" sample/tables.csv "$work/zeros"
+diff sample/values.csv "$work/out"
+
+# A read that fails in the middle of Anna's salary doesn't value her.
+build failing_batch
+head -c 73 sample/members.csv >"$work/failing"
+status=0
+"$work/failing_batch" sample/tables.csv "$work/failing" >"$work/out" 2>"$work/errors" || status=$?
+test "$status" = 2
+head -n 1 sample/values.csv | diff - "$work/out"
+
 # A large fund, in which every printed row adds up.
 awk 'BEGIN {
   print "member,state,age,spouse,pension,salary"
