@@ -85,13 +85,35 @@ $work/zeros:3: has a zero byte
 $work/zeros:4: has a zero byte" sample/tables.csv "$work/zeros"
 diff sample/values.csv "$work/out"
 
-# A read that fails in the middle of Anna's salary doesn't value her.
+# Runs a job on damaged input. It has to exit with this code, complain, and print no wrong row.
+damaged() {
+  expected=$1 status=0
+  shift
+  "$@" >"$work/out" 2>"$work/errors" || status=$?
+  if [ "$status" != "$expected" ] || [ ! -s "$work/errors" ] ||
+    grep -vxFf sample/values.csv "$work/out" || grep Success "$work/errors"; then
+    echo "$* exited with $status, with damage after $at bytes" >&2
+    exit 1
+  fi
+}
+
+with_zero() { head -c "$at" "$1" && printf '\000' && tail -c "+$((at + 2))" "$1"; }
+
+# Each byte of each file in turn is zero, or can't be read.
 build failing_batch
-head -c 73 sample/members.csv >"$work/failing"
-status=0
-"$work/failing_batch" sample/tables.csv "$work/failing" >"$work/out" 2>"$work/errors" || status=$?
-test "$status" = 2
-head -n 1 sample/values.csv | diff - "$work/out"
+header=$(head -n 1 sample/members.csv | wc -c)
+for at in $(seq 0 $(($(wc -c <sample/members.csv) - 1))); do
+  with_zero sample/members.csv >"$work/zero"
+  damaged $((at < header ? 2 : 1)) "$work/batch" sample/tables.csv "$work/zero"
+  head -c "$at" sample/members.csv >"$work/failing"
+  damaged 2 "$work/failing_batch" sample/tables.csv "$work/failing"
+done
+for at in $(seq 0 $(($(wc -c <sample/tables.csv) - 1))); do
+  with_zero sample/tables.csv >"$work/zero"
+  damaged 2 "$work/batch" "$work/zero" sample/members.csv
+  head -c "$at" sample/tables.csv >"$work/failing"
+  damaged 2 "$work/failing_batch" "$work/failing" sample/members.csv
+done
 
 # A large fund, in which every printed row adds up.
 awk 'BEGIN {

@@ -11,7 +11,7 @@ static FILE *open_failing(const char *path, const char *mode) {
   FILE *file = fopen(path, mode);
   if (!file || !strstr(path, "/failing")) return file;
 
-  char contents[512];
+  char contents[4096];
   ssize_t size = fread(contents, 1, sizeof contents, file);
   assert(feof(file) && fclose(file) == 0);
   int ends[2];
