@@ -42,4 +42,5 @@
 - A figure that doesn't fit in 64 bits of centimes is refused. From ten billion francs on, figures are
   good to about 15 digits.
 - The sample batch job reads plain comma-separated lines, with no quoting. It names each refused member,
-  values the rest and exits with 1. It exits with 2 if it can't run at all.
+  values the rest and exits with 1. It exits with 2 if it can't run at all, or a read or a write fails.
+  A line with a zero byte in it is refused.

@@ -14,7 +14,7 @@
 enum { DEATH, DISABLED_DEATH, DISABLEMENT, SPOUSE_DEATH, TABLE_COUNT };
 static const char *const table_names[TABLE_COUNT] = {"death", "disabled death", "disablement", "spouse death"};
 
-typedef struct { const char *path; FILE *file; char *line; size_t capacity; long number; } Reader;
+typedef struct { const char *path; FILE *file; char *line; size_t size, capacity; long number; } Reader;
 
 static _Noreturn void give_up(const char *what) {
   perror(what);
@@ -37,8 +37,10 @@ static void report_and_drop(const char *who, pensions_Refusal *refusal) {
 static bool next_line(Reader *reader) {
   ssize_t size;
   while ((size = getline(&reader->line, &reader->capacity, reader->file)) >= 0) {
+    if (ferror(reader->file)) give_up(reader->path);  // This is only part of a line.
     reader->number++;
-    while (size > 0 && strchr("\r\n", reader->line[size - 1])) reader->line[--size] = 0;
+    while (size > 0 && memchr("\r\n", reader->line[size - 1], 2)) reader->line[--size] = 0;
+    reader->size = size;
     if (size > 0) return true;
   }
   if (!feof(reader->file)) give_up(reader->path);
@@ -47,10 +49,13 @@ static bool next_line(Reader *reader) {
   return false;
 }
 
+// C's string functions would take such a byte for the end of the line.
+static bool has_zero_byte(const Reader *reader) { return strlen(reader->line) != reader->size; }
+
 static Reader open_reader(const char *path, const char *header) {
   Reader reader = {.path = path, .file = fopen(path, "r")};
   if (!reader.file) give_up(path);
-  if (!next_line(&reader) || strcmp(reader.line, header) != 0) {
+  if (!next_line(&reader) || has_zero_byte(&reader) || strcmp(reader.line, header) != 0) {
     fprintf(stderr, "%s: the first line has to be %s\n", path, header);
     exit(2);
   }
@@ -82,6 +87,7 @@ static bool read_spouse(const char *cell, pensions_Spouse *spouse) {
 static pensions_Bytes bytes(const char *cell) { return (pensions_Bytes){(const uint8_t *)cell, strlen(cell)}; }
 
 static bool add_row(const Reader *reader, pensions_RowList *tables) {
+  if (has_zero_byte(reader)) return complain(reader, "has a zero byte");
   char *cells[4];
   if (!split(reader->line, cells, 4)) return complain(reader, "expected 4 cells");
   int which = 0;
@@ -173,6 +179,7 @@ static void print_years(const char *id, const pensions_Valuation *valuation) {
 }
 
 static bool value_member(const Reader *reader, const pensions_Basis *basis, bool by_year) {
+  if (has_zero_byte(reader)) return complain(reader, "has a zero byte");
   char *cells[6];
   if (!split(reader->line, cells, 6)) return complain(reader, "expected 6 cells");
   pensions_Decimal2OrNone pension = pensions_read_francs(bytes(cells[4]));
