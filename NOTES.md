@@ -12,6 +12,9 @@
 - **Does anyone need interest below -85%?** Such a rate can make a chance below about 1e-300 count, and
   the member is then refused. Floats with a wider range would value them, but made every fund take 1.7
   times as long when tried.
+- **Could the names in the assumptions be in Latin-1?** One that isn't UTF-8, such as a Latin-1
+  "retraité", aborts a call that isn't inside `pensions_TRY`. It could be refused instead if names were
+  bytes, as a member's state is, but every C caller's types would change.
 
 ## What must always hold
 1. The chances of leaving a state never add up to more than one at any age, not even in the last
@@ -22,7 +25,7 @@
 4. A member's figures are what you'd get by following that member through the tables, year by year.
 5. A spouse is paid only after the member's death, only while alive, and by the spouse's own age.
 6. A bad table or member is refused with a reason. It never crashes the batch job or changes another
-   member's value.
+   member's value. Malformed names and constants from C are the exception (README.md, "Call it").
 7. Within the two limits in README.md, every benefit's payment and value is the exact figure rounded to
    the nearest centime, with halves going up.
 
@@ -39,8 +42,8 @@
 - If a spouse could be widowed at an age that their state lacks, that member is refused, and not the
   assumptions.
 - Someone who's already widowed is refused if they're given a spouse's age too.
-- A figure that doesn't fit in 64 bits of centimes is refused. From ten billion francs on, figures are
-  good to about 15 digits.
+- A figure that doesn't fit in 64 bits of centimes is refused, and one within 100 francs of that may be.
+  From ten billion francs on, figures are good to about 15 digits.
 - The sample batch job reads plain comma-separated lines, with no quoting. It names each refused member,
   values the rest and exits with 1. It exits with 2 if it can't run at all, or a read or a write fails.
   A line with a zero byte in it is refused.

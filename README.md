@@ -62,6 +62,8 @@ A move from a member's state to a spouse's is the member's death. The member's `
 | `assumed` | The chance of a spouse, and their age, go by the member's age at death | `spouses.marriages` |
 | `nobody` | Nothing is paid in a spouse's state | |
 
+A `spouse` that a C initializer leaves out is `assumed`.
+
 Someone who's already widowed is valued as a member in a spouse's state, with their own age and the
 amounts of the member who died.
 
@@ -117,7 +119,8 @@ might, the member is refused as `too_large`, for "the rounding error in a value"
   and with a model that follows each household year by year in exact fractions. Its plans are drawn,
   with one to nine states at ages from 0 to 150. Some figures are put on half a centime, and just short
   of it.
-- That `too_large` is only given for figures that don't fit, or in the corner that "Rounding" describes.
+- That `too_large` is only given for figures that don't fit in 64 bits of centimes, or come within 100
+  francs of that, or in the corner that "Rounding" describes.
 - That a refusal's reason, subject and age name a fault that the input really has. Tests spoil each part
   of a plan or a member, and compare the answer with their own list of its faults.
 - What `read_rate`, `read_francs` and `explain` return.

@@ -53,6 +53,7 @@ pub fn Precise.times(self, other: Precise) -> Precise {
   // What's possible never becomes impossible, however unlikely it is.
   claim result.is_zero() == (@is_zero() or other.is_zero())
 
+  // `|` needs no branch, which suits the vector loop that most of the time goes to.
   product = @estimate * other.estimate
   raised = if product < smallest { smallest } else { product }
   estimate = if @is_zero() | other.is_zero() { 0.0 } else { raised }
