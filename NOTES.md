@@ -1,25 +1,18 @@
 # Notes
 
 ## Open questions
-- **When in the year are pensions paid?** SPEC.md speaks only of yearly factors, so a year's payment
-  is due whole at its start. Monthly instalments would be worth a little less.
 - **Is one interest rate enough?** There's one technical rate for all years, with no yield curve, and
   no growth of salaries or pensions apart from shares that vary by age.
 - **Do chances depend on more than state and age?** They don't here. For tables by sex or year of
   birth, the caller compiles a basis for each group.
 - **Can one death bring both a spouse's pension and a sum that's due with or without a spouse?** Not in
   the same year, since a death is one move, to one state. Such a sum needs a basis of its own.
-- **Does anyone need interest below -85%?** Such a rate can make a chance below about 1e-300 count, and
-  the member is then refused. Floats with a wider range would value them, but made every fund take 1.7
-  times as long when tried.
-- **Could the names in the assumptions be in Latin-1?** One that isn't UTF-8, such as a Latin-1
-  "retraité", aborts a call that isn't inside `pensions_TRY`. It could be refused instead if names were
-  bytes, as a member's state is, but every C caller's types would change.
 
 ## What must always hold
 1. The chances of leaving a state never add up to more than one at any age, not even in the last
    decimal place. Chances that add up to exactly one aren't refused for that.
 2. A missing age is never filled in, and nobody drops out of a valuation because a table ran out.
+   Instalments need no age that a yearly payment doesn't.
 3. The rounded values of a member's benefits add up exactly to the reported total, and so do each
    year's payments.
 4. A member's figures are what you'd get by following that member through the tables, year by year.
@@ -27,10 +20,18 @@
 6. A bad table or member is refused with a reason. It never crashes the batch job or changes another
    member's value. Malformed names and constants from C are the exception (README.md, "Call it").
 7. Within the two limits in README.md, every benefit's payment and value is the exact figure rounded to
-   the nearest centime, with halves going up.
+   the nearest centime, with halves going up. No part of a year or instalment is rounded by itself.
+8. A change of state never loses or doubles an instalment. Where a benefit pays the same, in the same
+   instalments, in all of a member's states and at every age, each year that they're certain to end
+   alive and in the fund pays exactly the yearly amount.
+9. A plan whose payments are all yearly in advance has each year's payment due whole at its start. The
+   rule for instalments changes none of its figures or refusals.
 
 ## Other rules
 - Payments are listed up to the last year in which one could be due, even if it rounds to zero.
+- A bad count of instalments is refused even if the payment's shares are all zero. The message names
+  the payment's state as well as its benefit.
+- A count of zero in arrears is one instalment, at the year's end.
 - A table may have ages beyond its state's. Repeats, negative rates and chances of leaving over one are
   refused there too.
 - A marriage table that no move uses needs no particular age, but is checked like any other.
@@ -46,4 +47,4 @@
   From ten billion francs on, figures are good to about 15 digits.
 - The sample batch job reads plain comma-separated lines, with no quoting. It names each refused member,
   values the rest and exits with 1. It exits with 2 if it can't run at all, or a read or a write fails.
-  A line with a zero byte in it is refused.
+  A line with a zero byte in it is refused, and so is an option that's unknown or given twice.
