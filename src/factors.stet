@@ -3,7 +3,7 @@
 import ./assumptions { Assumptions, Payment }
 import ./precise { Precise }
 import ./refusal { Refusal }
-import ./states { Life, State, Transitions }
+import ./states { Destination, Life, State, Transitions }
 import ./tables { is_sound_table, max_age, rate_at }
 
 // A number for each year from now, where year 0 starts today. It's zero after its last item.
@@ -144,17 +144,17 @@ fn FactorTable.from_next_age(
   }
 
   destinations = assumptions.transitions.destinations(state, age)
-  for done, (to, chance) in destinations {
+  for done, Destination { to, chance, .. } in destinations {
     invariant factors.fits(assumptions, state.life, age)
 
     // The deaths so far are those that begin with one of the destinations so far.
     invariant every at, into in states {
       every year: Int {
         is_nonzero_in(factors.deaths[at], year) == any i in 0..done {
-          if states[destinations[i].0].life == state.life {
-            assumptions.transitions.can_die(states[destinations[i].0], age + 1, into, year - 1)
+          if states[destinations[i].to].life == state.life {
+            assumptions.transitions.can_die(states[destinations[i].to], age + 1, into, year - 1)
           } else {
-            destinations[i].0 == at and year == 0
+            destinations[i].to == at and year == 0
           }
         }
       }

@@ -30,6 +30,15 @@ pub data Move {
 
 pub data Transitions { states: List<State>, moves: List<Move> }
 
+// One way of starting the next year in a state.
+pub data Destination {
+  // The state's position.
+  to: Size,
+  chance: Rate,
+  // Passing to a `next` state isn't a move, since it happens once the year is over.
+  is_move: Bool,
+}
+
 // The exact sum of every chance that's given for leaving a state at an age, in a Rate's units.
 pub spec fn Transitions.sum_of_chances(self, name: Str, age: Int) -> Int {
   @moves.sum(move => if move.from == name {
@@ -204,14 +213,15 @@ pub fn Transitions.chance_of_staying(self, name: Str, age: Int) -> Rate? {
   left
 }
 
-// Returns the positions of the states that someone may be in a year later, each with its chance. A
-// state that's reached in several ways is listed for each.
-pub fn Transitions.destinations(self, state: State, age: Int) -> List<(Size, Rate)> fails Refusal {
+// Returns the states that someone may be in a year later. A state that's reached in several ways is
+// listed for each.
+pub fn Transitions.destinations(self, state: State, age: Int) -> List<Destination> fails Refusal {
   proved require @is_sound() and @states.has(state) and state.ages.has(age)
 
-  claim succeeds and every (to, chance) in result {
+  claim succeeds and every destination in result {
+    to = destination.to
     to < @states.size
-      and chance > 0
+      and destination.chance > 0
       and if @states[to].life == state.life {
         @states[to].ages.first <= age + 1 <= @states[to].ages.last
       } else {
@@ -220,24 +230,24 @@ pub fn Transitions.destinations(self, state: State, age: Int) -> List<(Size, Rat
   }
 
   claim succeeds and every at, to in @states {
-    result.any(each => each.0 == at) == @can_reach(state, age, to)
+    result.any(each => each.to == at) == @can_reach(state, age, to)
   }
 
-  var found = List<(Size, Rate)>()
+  var found = List<Destination>()
   for done, move in @moves {
     invariant every at, to in @states {
-      found.any(each => each.0 == at) == any i in 0..done { @moves[i].leads(state, age, to) }
+      found.any(each => each.to == at) == any i in 0..done { @moves[i].leads(state, age, to) }
     }
 
     if move.from == state.name and move.to is some(name) and move.chance_at(age) > 0 {
-      found.push((@position(name), move.chance_at(age)))
+      found.push(Destination { to: @position(name), chance: move.chance_at(age), is_move: true })
     }
   }
 
   staying = @chance_of_staying(state.name, age) else panic("checked chances are at most one")
   if staying > 0 {
     name = if age == state.ages.last and state.next is some(next) { next } else { state.name }
-    found.push((@position(name), staying))
+    found.push(Destination { to: @position(name), chance: staying, is_move: false })
   }
 
   found

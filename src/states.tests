@@ -90,3 +90,12 @@ test "staying isn't a move" {
   transitions.moves[0].to = "working"
   expect transitions.check() fails Refusal { reason: :same_state, .. }
 }
+
+test "passing to a next state isn't a move, though a move may lead to that state too" {
+  var transitions = career()
+  transitions.moves[1].to = "retired"
+  expect transitions.destinations(transitions.states[0], 64) == [
+    Destination { to: 2, chance: 0.2, is_move: true },
+    Destination { to: 2, chance: 0.8, is_move: false },
+  ]
+}
