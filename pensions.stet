@@ -5,7 +5,7 @@
 must not panic
 
 import ./src/assumptions { Assumptions }
-import ./src/factors { FactorTable, Factors, Yearly, add_scaled, is_nonzero_in }
+import ./src/factors { CashFlow, FactorTable, Factors, is_nonzero_in }
 import ./src/names
 import ./src/precise { Precise }
 import ./src/refusal { Refusal }
@@ -204,21 +204,21 @@ fn Basis.with_survivor(self, own: Factors, member: Member, from: ProofOnly<State
 }
 
 // Multiplies the factors by a member's amounts, and adds them up for each benefit.
-fn Basis.expected_payments(self, factors: Factors, amounts: [Francs]) -> List<Yearly>
+fn Basis.expected_payments(self, factors: Factors, amounts: [Francs]) -> List<CashFlow>
     fails Refusal {
   proved require factors.payments.size == @assumptions.payment_count()
   proved require amounts.size == @assumptions.amounts.size and amounts.all(amount => amount >= 0)
 
   claim succeeds and result.size == @assumptions.benefits.size
 
-  var by_benefit = List<Yearly>(), next = 0
+  var by_benefit = List<CashFlow>(), next = 0
   for done, benefit in @assumptions.benefits {
     invariant next == @assumptions.benefits[..done].sum(each => each.payments.size)
 
-    var expected: Yearly = []
+    var expected = CashFlow {}
     for payment in benefit.payments {
       amount = amounts[@assumptions.amount_position(payment.amount)]
-      add_scaled(edit expected, factors.payments[next], Precise.ratio(amount.units, 100))
+      expected.add(factors.payments[next], Precise.ratio(amount.units, 100))
       next += 1
     }
 

@@ -9,10 +9,13 @@ import ./tables { is_sound_table, max_age, rate_at }
 // A number for each year from now, where year 0 starts today. It's zero after its last item.
 pub type Yearly = List<Precise>
 
+// What's paid in each year, in two parts: one counts as due at its start, and the other at its end.
+pub data CashFlow { start: Yearly = [], end: Yearly = [] }
+
 // What's expected for someone who's in one state, at one age.
 pub data Factors {
   // For each payment of each benefit, in order, what's paid for one franc of its amount.
-  payments: List<Yearly>,
+  payments: List<CashFlow>,
   // For each state, the chance that the member dies during a year by a move into it. What's paid
   // after that depends on the spouse, so it isn't in `payments`.
   deaths: List<Yearly>,
@@ -139,7 +142,7 @@ fn FactorTable.from_next_age(
   }
 
   var factors = Factors {
-    payments: payments.map(payment => due_now(payment, state, age)),
+    payments: payments.map(payment => CashFlow { start: due_now(payment, state, age) }),
     deaths: List.filled(states.size, Yearly()),
   }
 
@@ -191,8 +194,27 @@ pub fn Factors.add_later(edit self, later: Factors, chance: Precise, delay: Size
     }
   }
 
-  for at, yearly in later.payments { add_scaled(edit @payments[at], yearly, chance, delay) }
+  for at, flow in later.payments { @payments[at].add(flow, chance, delay) }
   for at, yearly in later.deaths { add_scaled(edit @deaths[at], yearly, chance, delay) }
+}
+
+pub fn CashFlow.add(edit self, other: CashFlow, scale: Precise, delay: Size = 0) {
+  add_scaled(edit @start, other.start, scale, delay)
+  add_scaled(edit @end, other.end, scale, delay)
+}
+
+// Returns all that's paid in each year.
+pub fn CashFlow.by_year(self) -> Yearly {
+  var paid = @start
+  add_scaled(edit paid, @end, precise.one)
+  paid
+}
+
+// Returns what's due each whole number of years from today. One year's end is the next one's start.
+pub fn CashFlow.by_due_date(self) -> Yearly {
+  var due = @start
+  add_scaled(edit due, @end, precise.one, delay: 1)
+  due
 }
 
 // Adds `scale` times each number of `part` to the year of `sum` that's `delay` years later.

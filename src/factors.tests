@@ -9,7 +9,9 @@ fn shown(plan: Assumptions, state: Size, age: Int) -> Text {
   compiled = FactorTable.new(plan)
   compiled.at(state, age).payments
     .map(
-      yearly => yearly.map(factor => factor.float().to_fixed(6).without_trailing_zeros()).join(" ")
+      flow => flow.by_year()
+        .map(factor => factor.float().to_fixed(6).without_trailing_zeros())
+        .join(" ")
     )
     .join(" | ")
 }

@@ -1,6 +1,7 @@
 // Discounts expected payments, and rounds them for reporting. This is the only place that rounds
 // money.
 
+import ./factors { CashFlow }
 import ./precise { Precise }
 import ./refusal { Refusal }
 import ./tables { Rate }
@@ -11,7 +12,7 @@ pub type Francs = Decimal(2)
 pub data BenefitValue {
   // What the benefit's expected payments are worth today.
   value: Francs,
-  // What's expected to be paid in each year, undiscounted. Year 0 is paid today.
+  // What's expected to be paid in each year, undiscounted. Year 0 starts today.
   payments: List<Francs>,
 }
 
@@ -36,7 +37,7 @@ pub spec fn BenefitValue.is_never_negative(self) -> Bool {
 
 // Takes each benefit's unrounded payments by year. The totals are sums of rounded figures, so that
 // adding a benefit never moves a centime into or out of another.
-pub fn Valuation.new(expected: [List<Precise>], interest: Rate) -> Valuation fails Refusal {
+pub fn Valuation.new(expected: [CashFlow], interest: Rate) -> Valuation fails Refusal {
   proved require interest > -1
 
   claim succeeds or fails Refusal { reason: :too_large, .. }
@@ -45,17 +46,18 @@ pub fn Valuation.new(expected: [List<Precise>], interest: Rate) -> Valuation fai
     every benefit in result.benefits { benefit.is_never_negative() }
   }
 
-  years = expected.map(yearly => yearly.size).max() else 0
+  years = expected.map(flow => max(flow.start.size, flow.end.size)).max() else 0
   discount = Precise.ratio(Rate(1).units, i128(Rate(1).units) + interest.units)
   var benefits = List<BenefitValue>()
-  for yearly in expected {
+  for flow in expected {
     invariant every benefit in benefits {
       benefit.payments.size == years and benefit.is_never_negative()
     }
 
-    var payments = yearly.map(paid => rounded(paid))
+    var payments = flow.by_year().map(paid => rounded(paid))
     payments.grow_to(years, 0)
-    benefits.push(BenefitValue { value: rounded(present_value(yearly, discount)), payments })
+    value = rounded(present_value(flow.by_due_date(), discount))
+    benefits.push(BenefitValue { value, payments })
   }
 
   var payments = List<Francs>()

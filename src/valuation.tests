@@ -1,6 +1,6 @@
-// Takes each float as the decimal that it's written as.
+// Takes each float as the decimal that it's written as, due at its year's start.
 fn valued(expected: [List<F64>], interest: Rate) -> Valuation {
-  Valuation.new(expected.map(yearly => yearly.map(paid => as_written(paid))), interest)
+  Valuation.new(expected.map(yearly => CashFlow { start: yearly.map(as_written) }), interest)
 }
 
 fn as_written(francs: F64) -> Precise {
@@ -27,6 +27,19 @@ test "a value comes from the unrounded payments" {
 test "the first year isn't discounted, and the others are" {
   expect valued([[100.0, 100.0, 100.0]], 0.25).total == 244
   expect valued([[100.0, 100.0, 100.0]], -0.5).total == 700
+}
+
+test "a year's end part is listed under that year, and discounted from its end" {
+  flow = CashFlow { start: [as_written(100.0)], end: [as_written(10.0), as_written(50.0)] }
+  valuation = Valuation.new([flow], 0.25)
+  expect valuation.payments == [110, 50]
+  expect valuation.total == 140  // 100 + 10 * 0.8 + 50 * 0.64
+}
+
+test "a year's two parts are added before they're rounded" {
+  part = as_written(each(0.004, 0.005))
+  valuation = Valuation.new([CashFlow { start: [part], end: [part] }], 0)
+  expect valuation.payments == [0.01] and valuation.total == 0.01
 }
 
 test "every benefit has the same years" {
