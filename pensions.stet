@@ -196,7 +196,10 @@ fn Basis.with_survivor(self, own: Factors, member: Member, from: ProofOnly<State
         @survivors.after_death(member.spouse, member.age, year, proof_only(source)) else continue
       prove source.can_leave(member.spouse, member.age, year, survivor.age)
       state.check_age(survivor.age)
-      both.add_later(@factors.at(position, survivor.age), death.times(survivor.chance), year + 1)
+      widowed = @factors.at(position, survivor.age)
+      chance = death.times(survivor.chance)
+      both.add_end_parts(widowed.end_parts, chance, year)
+      both.add_later(widowed, chance, year + 1)
     }
   }
 

@@ -6,13 +6,33 @@ import ./spouses { Spouses }
 import ./states { Transitions }
 import ./tables { Rate, Row, check_table, is_complete, is_sound_table }
 
-// Money that's due at the start of each year that begins in a state.
+// Whether an instalment is due at the start of its part of the year, or at the end.
+pub type Timing = in_advance | in_arrears
+
+// Money that's due each year in a state.
 pub data Payment {
   state: Text,
   // The name of the member's amount that this is a share of.
   amount: Text,
-  // The share that's paid, by age. It needs every age of the state, and may be more than one.
+  // The yearly share, by age. It needs every age of the state, and may be more than one.
   shares: List<Row>,
+  // The number of equal instalments a year, from 1 to 12. Zero means one, as C leaves it zero.
+  instalments: Int = 1,
+  timing: Timing = :in_advance,
+}
+
+// The fractions of a yearly amount that count as due at the year's start and at its end.
+pub data Weights { start: Int, end: Int, denominator: Int }
+
+// An instalment that's due at the fraction f of a year counts 1 - f at its start, and f at its end.
+pub fn Payment.weights(self) -> Weights {
+  proved require 0 <= @instalments <= 12
+
+  count = if @instalments == 0 { 1 } else { @instalments }
+  match @timing {
+    :in_advance => Weights { start: count + 1, end: count - 1, denominator: 2 * count }
+    :in_arrears => Weights { start: count - 1, end: count + 1, denominator: 2 * count }
+  }
 }
 
 // Payments whose values are reported together.
@@ -41,11 +61,13 @@ spec fn Assumptions.has_shares_for(self, payment: Payment) -> Bool {
   }
 }
 
-// Whether a payment has a declared amount and state, and a sound table of shares.
+// Whether a payment has a declared amount and state, a sound table of shares and a possible number
+// of instalments.
 pub spec fn Assumptions.allows(self, payment: Payment) -> Bool {
   @amounts.has(payment.amount)
     and @transitions.states.find_where(state => state.name == payment.state) is some(at)
     and is_sound_table(payment.shares, @transitions.states[at].ages)
+    and 0 <= payment.instalments <= 12
 }
 
 // All that's asked of assumptions.
@@ -93,9 +115,7 @@ fn Assumptions.check_payment(self, payment: Payment, benefit_name: Str) fails Re
 
   _ = @amount_position(payment.amount)
   state = @transitions.states[@transitions.position(payment.state)]
-  check_table(
-    payment.shares,
-    state.ages,
-    "{names.label("benefit", benefit_name)} in {state.label()}",
-  )
+  subject = "{names.label("benefit", benefit_name)} in {state.label()}"
+  check_table(payment.shares, state.ages, subject)
+  if not 0 <= payment.instalments <= 12 { fail Refusal { reason: :bad_instalments, subject } }
 }

@@ -22,6 +22,15 @@ test "a payment needs a declared state and amount" {
   expect verdict(plan) == `amount "bonus" isn't declared`
 }
 
+test "a bad count of instalments is refused, even if nothing is paid" {
+  var plan = small_plan()
+  plan.benefits[0].payments[0].instalments = each(Int.min_value(), -1, 13, 257, Int.max_value())
+  plan.benefits[0].payments[0].shares[0].rate = each(Rate(0), 1)
+  expect plan.check() fails Refusal { reason: :bad_instalments, .. }
+  expect verdict(plan)
+    == `benefit "old age" in state "retired" has to have from 1 to 12 instalments a year`
+}
+
 test "benefits and amounts each have their own name" {
   var plan = small_plan()
   plan.benefits[1].name = "old age"

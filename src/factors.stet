@@ -1,6 +1,6 @@
 // Compiles assumptions into yearly factors, which don't depend on any member's amounts.
 
-import ./assumptions { Assumptions, Payment }
+import ./assumptions { Assumptions, Payment, Weights }
 import ./precise { Precise }
 import ./refusal { Refusal }
 import ./states { Destination, Life, State, Transitions }
@@ -12,6 +12,10 @@ pub type Yearly = List<Precise>
 // What's paid in each year, in two parts: one counts as due at its start, and the other at its end.
 pub data CashFlow { start: Yearly = [], end: Yearly = [] }
 
+// The part of a yearly share that counts as due at the year's end. `payment` is a position in
+// `Factors.payments`.
+pub data EndPart { payment: Size, share: Precise }
+
 // What's expected for someone who's in one state, at one age.
 pub data Factors {
   // For each payment of each benefit, in order, what's paid for one franc of its amount.
@@ -19,6 +23,9 @@ pub data Factors {
   // For each state, the chance that the member dies during a year by a move into it. What's paid
   // after that depends on the spouse, so it isn't in `payments`.
   deaths: List<Yearly>,
+  // The end parts of this state's shares at this age. They go to those who stay for this year, and
+  // to those who arrived by a move during the year before.
+  end_parts: List<EndPart>,
 }
 
 // The factors for every age of every state, by the state's position and the age.
@@ -33,6 +40,7 @@ pub spec fn is_nonzero_in(yearly: [Precise], year: Int) -> Bool {
 pub spec fn Factors.fits(self, assumptions: Assumptions, life: Life, age: Int) -> Bool {
   transitions = assumptions.transitions
   @payments.size == assumptions.payment_count()
+    and (every part in @end_parts { part.payment < @payments.size })
     and @deaths.size == transitions.states.size
     and every into, deaths in @deaths {
       every year in 0..deaths.size {
@@ -141,13 +149,15 @@ fn FactorTable.from_next_age(
     if payment.state == state.name { is_sound_table(payment.shares, state.ages) }
   }
 
+  (start_parts, end_parts) = split_shares(payments, state, age)
   var factors = Factors {
-    payments: payments.map(payment => CashFlow { start: due_now(payment, state, age) }),
+    payments: start_parts,
     deaths: List.filled(states.size, Yearly()),
+    end_parts,
   }
 
   destinations = assumptions.transitions.destinations(state, age)
-  for done, Destination { to, chance, .. } in destinations {
+  for done, Destination { to, chance, is_move } in destinations {
     invariant factors.fits(assumptions, state.life, age)
 
     // The deaths so far are those that begin with one of the destinations so far.
@@ -164,7 +174,10 @@ fn FactorTable.from_next_age(
     }
 
     if states[to].life == state.life {
-      factors.add_later(@at(to, age + 1), Precise.of_rate(chance), delay: 1)
+      later = @at(to, age + 1)
+      due = if is_move { later.end_parts } else { end_parts }
+      factors.add_end_parts(due, Precise.of_rate(chance), year: 0)
+      factors.add_later(later, Precise.of_rate(chance), delay: 1)
     } else {
       add_scaled(edit factors.deaths[to], [precise.one], Precise.of_rate(chance))
     }
@@ -196,6 +209,15 @@ pub fn Factors.add_later(edit self, later: Factors, chance: Precise, delay: Size
 
   for at, flow in later.payments { @payments[at].add(flow, chance, delay) }
   for at, yearly in later.deaths { add_scaled(edit @deaths[at], yearly, chance, delay) }
+}
+
+// Adds what's due at the end of a year to someone who, with this chance, is then in a state.
+pub fn Factors.add_end_parts(edit self, parts: [EndPart], chance: Precise, year: Size) {
+  proved require every part in parts { part.payment < @payments.size }
+
+  for part in parts {
+    add_scaled(edit @payments[part.payment].end, [part.share], chance, year)
+  }
 }
 
 pub fn CashFlow.add(edit self, other: CashFlow, scale: Precise, delay: Size = 0) {
@@ -241,13 +263,38 @@ pub fn add_scaled(edit sum: Yearly, part: [Precise], scale: Precise, delay: Size
   }
 }
 
-fn due_now(payment: Payment, state: State, age: Int) -> Yearly {
+// Splits a state's shares at one age into each payment's start part, and the end parts that aren't
+// zero.
+fn split_shares(payments: [Payment], state: State, age: Int) -> (List<CashFlow>, List<EndPart>) {
+  proved require state.ages.has(age)
+  proved require every payment in payments {
+    0 <= payment.instalments <= 12
+      and if payment.state == state.name { is_sound_table(payment.shares, state.ages) }
+  }
+
+  var start_parts = List.filled(payments.size, CashFlow {}), end_parts = List<EndPart>()
+  for at, payment in payments {
+    share = yearly_share(payment, state, age) else continue
+    Weights { start, end, denominator } = payment.weights()
+    if start > 0 {
+      start_parts[at].start = [share.times(Precise.ratio(start, denominator))]
+    }
+
+    if end > 0 {
+      end_parts.push(EndPart { payment: at, share: share.times(Precise.ratio(end, denominator)) })
+    }
+  }
+
+  (start_parts, end_parts)
+}
+
+fn yearly_share(payment: Payment, state: State, age: Int) -> Precise? {
   proved require state.ages.has(age)
   proved require if payment.state == state.name { is_sound_table(payment.shares, state.ages) }
 
-  claim result.is_empty() == (payment.state != state.name or rate_at(payment.shares, age) == 0)
+  claim (result is none) == (payment.state != state.name or rate_at(payment.shares, age) == 0)
 
-  if payment.state != state.name { return [] }
+  if payment.state != state.name { return none }
   share = rate_at(payment.shares, age) else panic("a checked payment has every age of its state")
-  if share == 0 { [] } else { [Precise.of_rate(share)] }
+  if share == 0 { none } else { Precise.of_rate(share) }
 }

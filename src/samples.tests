@@ -1,6 +1,6 @@
 // Made-up inputs that the tests share.
 
-import ./assumptions { Assumptions, Benefit, Payment }
+import ./assumptions { Assumptions, Benefit, Payment, Timing }
 import ./spouses { LifeTable, Marriage }
 import ./states { Move, State, Transitions }
 import ./tables { Ages, Rate, Row }
@@ -28,6 +28,22 @@ pub fn career() -> Transitions {
 // Pays the same share of an amount at every age.
 pub fn flat(state: Str, amount: Str, share: Rate) -> Payment {
   Payment { state, amount, shares: [row(0, 150, share)] }
+}
+
+// Returns the plan with all of its payments in the same instalments.
+pub fn paid_in(
+  take plan: Assumptions,
+  instalments: Int,
+  timing: Timing = :in_advance,
+) -> Assumptions {
+  for edit benefit in plan.benefits {
+    for edit payment in benefit.payments {
+      payment.instalments = instalments
+      payment.timing = timing
+    }
+  }
+
+  plan
 }
 
 // Benefits for that career. At 25% interest, each year's wait multiplies a value by 0.8.
