@@ -154,6 +154,7 @@ fn benefit_faults(plan: Assumptions) -> Faults {
       if find_state(plan, payment.state) is some(state) {
         subject = "{named("benefit", benefit.name)} in {place}"
         found += table_faults(payment.shares, [state.ages], subject)
+        if payment.instalments is not 0..=12 { found += fault(:bad_instalments, subject) }
       } else {
         found += fault(:unknown_name, place)
       }

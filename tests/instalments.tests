@@ -1,5 +1,7 @@
-// Pensions that are paid in instalments, worked by hand.
+// Pensions that are paid in instalments. The figures here don't come from the model.
 
+import random
+import ./plans { any_member, any_plan }
 import /pensions { Member, compile }
 import /src/assumptions { Assumptions, Benefit, Payment, Timing }
 import /src/refusal { Refusal }
@@ -132,5 +134,35 @@ test "a spouse's end part isn't paid at an age that their state lacks" {
     reason: :missing_age,
     age: some(77),
     ..,
+  }
+}
+
+// People change state as in any plan, but every member lives to 70 and every widowed spouse to 76.
+fn any_plan_without_early_deaths(edit rng: random.Rng) -> Assumptions {
+  var plan = any_plan(edit rng)
+  for edit move in plan.transitions.moves {
+    if move.to is not none and move.to != "bereaved" and move.from != "retired" { continue }
+    move.chances = match move.from {
+      "retired" => [row(0, 69, 0), row(70, 70, 1)]
+      "widowed" => [row(0, 75, 0), row(76, 76, 1)]
+      else => [row(0, 150, 0)]
+    }
+  }
+
+  plan
+}
+
+test "a change of state never loses or doubles an instalment" (seed: u32, timing: Timing) {
+  var rng = random.new(seed)
+  var plan = any_plan_without_early_deaths(edit rng)
+  states = plan.transitions.states
+  payments = states.map(state => flat(state.name, "pension", 0.5))
+  plan.benefits = [Benefit { name: "for life", payments }]
+  basis = compile(paid_in(plan, rng.between(1, 12), timing))
+  for state in states {
+    member = any_member(edit rng, plan, state)
+    years = (if state.life == :member { 70 } else { 76 }) - member.age
+    yearly = Francs.units(member.amounts[0].units.ceil_div(2))
+    expect basis.value(member).payments[..years] == List.filled(years, yearly)
   }
 }

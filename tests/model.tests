@@ -90,13 +90,52 @@ fn a_year_later(plan: Assumptions, now: Chances) -> Chances {
   next
 }
 
-fn due(plan: Assumptions, member: Member, benefit: Benefit, now: Chances) -> Fraction {
+// Returns who's in each state after a year's moves, with the age that their share goes by. Nobody
+// has passed to a `next` state yet.
+fn after_moves(plan: Assumptions, now: Chances) -> Chances {
+  var moved: Chances = Map()
+  for household, chance in now {
+    var staying = Rate(1)
+    for move in plan.transitions.moves {
+      if move.from != household.state { continue }
+      moving = look_up(move.chances, household.age)
+      staying -= moving
+      if move.to is some(to) {
+        arrive(edit moved, plan, household, to, chance.times(Fraction.of_rate(moving)))
+      }
+    }
+
+    add(edit moved, household, chance.times(Fraction.of_rate(staying)))
+  }
+
+  moved
+}
+
+type Part = start | end
+
+// Each count of instalments divides this, and a common denominator keeps long sums small.
+const ticks_in_year = 27_720
+
+// Adds up what each instalment puts on one part of the year.
+fn weight(payment: Payment, part: Part) -> Fraction {
+  count = max(payment.instalments, 1)
+  interval = ticks_in_year / count
+  var sum = 0
+  for i in 0..count {
+    gone = interval * if payment.timing == :in_advance { i } else { i + 1 }
+    sum += interval * if part == :start { ticks_in_year - gone } else { gone }
+  }
+
+  Fraction(sum, ticks_in_year * ticks_in_year)
+}
+
+fn due(plan: Assumptions, member: Member, benefit: Benefit, now: Chances, part: Part) -> Fraction {
   var sum = Fraction(0)
   for household, chance in now {
     for payment in benefit.payments {
       if payment.state != household.state { continue }
       amount = member.amounts[plan.amounts.find(payment.amount) else panic("no amount")]
-      share = Fraction.of_rate(look_up(payment.shares, household.age))
+      share = Fraction.of_rate(look_up(payment.shares, household.age)).times(weight(payment, part))
       sum = sum.plus(chance.times(share).times(Fraction.of_francs(amount)))
     }
   }
@@ -128,13 +167,15 @@ fn strays(plan: Assumptions, years: [Chances]) -> Faults {
 
 fn modeled(plan: Assumptions, member: Member, years: [Chances]) -> List<Figures> {
   growth = Fraction(1).plus(Fraction.of_rate(plan.interest))
+  year_ends = years.map(chances => after_moves(plan, chances))
   plan.benefits.map(benefit => {
-    payments = years.map(chances => due(plan, member, benefit, chances))
-
     // The value is the sum that would grow to as much as the payments do, if they were all saved.
-    var saved = Fraction(0), from_one_franc = Fraction(1)
-    for paid in payments {
-      saved = saved.plus(paid).times(growth)
+    var saved = Fraction(0), from_one_franc = Fraction(1), payments = List<Fraction>()
+    for year, chances in years {
+      start = due(plan, member, benefit, chances, :start)
+      end = due(plan, member, benefit, year_ends[year], :end)
+      payments.push(start.plus(end))
+      saved = saved.plus(start).times(growth).plus(end)
       from_one_franc = from_one_franc.times(growth)
     }
 
@@ -319,7 +360,7 @@ test "halves are rounded rightly after 150 years" {
   interest = any_rate(edit rng, 0.06) - 0.03
   plan = samples.retirement(Ages { first: 0, last: 150 }, leaving, interest, shares: [0.7])
   member = new_pensioner(edit rng, plan)
-  expect_halves_as_modeled(edit rng, plan, member)
+  expect_halves_as_modeled(edit rng, samples.paid_in(plan, each(1, 12)), member)
 }
 
 test "halves are rounded rightly when interest is close to -100%" (seed: u32) {

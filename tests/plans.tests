@@ -35,6 +35,17 @@ fn any_life_table(edit rng: random.Rng, ages: Ages) -> List<Row> {
     + [Row { ages: Ages { ..ages, first: ages.last }, rate: 1 }]
 }
 
+// In most plans each payment gets instalments of its own, and the rest stay yearly in advance.
+pub fn draw_instalments(edit rng: random.Rng, edit benefits: List<Benefit>) {
+  if rng.chance(0.25) { return }
+  for edit benefit in benefits {
+    for edit payment in benefit.payments {
+      payment.instalments = [1, 12, rng.between(0, 12)][rng.below(3)]
+      payment.timing = if rng.chance(0.5) { :in_advance } else { :in_arrears }
+    }
+  }
+}
+
 const working = Ages { first: 60, last: 64 }
 pub const retired = Ages { first: 61, last: 70 }
 const married = Ages { first: 56, last: 74 }
@@ -76,6 +87,7 @@ pub fn any_plan(edit rng: random.Rng) -> Assumptions {
     benefits[rng.below(3)].payments.push(payment)
   }
 
+  draw_instalments(edit rng, edit benefits)
   rng.shuffle(edit states)
   rng.shuffle(edit moves)
   interest = any_rate(edit rng, 0.1) - 0.02

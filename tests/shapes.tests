@@ -3,7 +3,7 @@
 
 import random
 import ./faults { covers }
-import ./plans { any_age, any_rate }
+import ./plans { any_age, any_rate, draw_instalments }
 import /pensions { Member }
 import /src/assumptions { Assumptions, Benefit, Payment }
 import /src/samples { ages, row }
@@ -148,7 +148,7 @@ pub fn any_shape(edit rng: random.Rng, members: Ages, spouses: Ages, most: Rate)
   rng.shuffle(edit moves)
   transitions = Transitions { states, moves }
   amounts = List.filled_by(rng.between(1, 3), i => "amount {i}")
-  Assumptions {
+  var plan = Assumptions {
     interest: any_rate(edit rng, 0.1) - 0.02,
     transitions,
     spouses: Spouses {
@@ -161,6 +161,9 @@ pub fn any_shape(edit rng: random.Rng, members: Ages, spouses: Ages, most: Rate)
       payments: List.filled_by(rng.between(0, 9), _ => any_payment(edit rng, states, amounts)),
     }),
   }
+
+  draw_instalments(edit rng, edit plan.benefits)
+  plan
 }
 
 // A plan that's short enough for the model to follow quickly.

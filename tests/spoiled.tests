@@ -97,10 +97,11 @@ fn spoil_benefit(edit plan: Assumptions, edit rng: random.Rng, number: Int) {
   at = plan.benefits.find_last_where(benefit => not benefit.payments.is_empty()) else return
   edit payments = plan.benefits[at].payments
   edit payment = payments[rng.below(payments.size)]
-  match rng.below(6) {
+  match rng.below(7) {
     0 => payment.state = wrong_state(edit rng, plan.transitions)
     1 => payment.amount = wrong_name(edit rng, plan.amounts)
     2 => spoil_list(edit payments, edit rng)
+    3 => payment.instalments = [-1, 13, number][rng.below(3)]
     else => spoil_table(edit payment.shares, edit rng, number)
   }
 

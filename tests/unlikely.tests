@@ -2,6 +2,7 @@
 
 import random
 import ./model { expect_as_modeled }
+import ./plans { draw_instalments }
 import ./shapes { any_members }
 import /pensions { Member, compile, explain }
 import /src/assumptions { Assumptions, Benefit }
@@ -77,6 +78,7 @@ test "a plan that hardly anyone survives agrees with the model" (seed: u32) {
     benefit.payments[0].shares = [row(0, first_paid - 1, 0), row(first_paid, 150, share)]
   }
 
+  draw_instalments(edit rng, edit plan.benefits)
   if rng.chance(0.7) { plan.interest = any_small_rate(edit rng) - 1 }
   members = plan.transitions.states.flat_map(state => any_members(edit rng, plan, state))
   expect_as_modeled(plan, members)
