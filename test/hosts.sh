@@ -35,6 +35,20 @@ diff sample/values.csv "$work/out"
 batch 0 "" sample/tables.csv sample/members.csv --years
 grep -qx 'Didier,0,36000.00,0.00,0.00,36000.00' "$work/out"
 
+# The same, paid monthly. The options come in either order, once each, after the files.
+batch 0 "" sample/tables.csv sample/members.csv --monthly
+diff sample/monthly_values.csv "$work/out"
+for options in "--monthly --years" "--years --monthly"; do
+  batch 0 "" sample/tables.csv sample/members.csv $options
+  grep -qx 'Didier,0,35679.90,0.00,190.47,35870.37' "$work/out"
+done
+usage="usage: batch TABLES.csv MEMBERS.csv [--years] [--monthly]"
+for options in "--weekly" "--monthly --weekly" "--monthly --monthly" "--years --years"; do
+  batch 2 "$usage" sample/tables.csv sample/members.csv $options
+done
+batch 2 "$usage" --monthly sample/tables.csv sample/members.csv
+batch 2 "$usage" sample/tables.csv
+
 # A chance of 0.9669 of 14,250.00 is 13,778.325, and the half goes up.
 {
   head -n 1 sample/members.csv
@@ -121,5 +135,7 @@ awk 'BEGIN {
   for (i = 0; i < 100000; i++)
     print i ",working," 18 + i % 47 "," (i % 2 ? "assumed" : 18 + i % 53) "," 9000 + i ".35," 50000 + i
 }' >"$work/large"
-batch 0 "" sample/tables.csv "$work/large"
-tr -d . <"$work/out" | awk -F, 'NR > 1 && $5 > 0 && $2 + $3 + $4 == $5 { good++ } END { exit good != 100000 }'
+for options in "" --monthly; do
+  batch 0 "" sample/tables.csv "$work/large" $options
+  tr -d . <"$work/out" | awk -F, 'NR > 1 && $5 > 0 && $2 + $3 + $4 == $5 { good++ } END { exit good != 100000 }'
+done

@@ -1,7 +1,8 @@
 // A small batch job, which values a membership file under a made-up plan.
 //
-//   batch TABLES.csv MEMBERS.csv [--years]
+//   batch TABLES.csv MEMBERS.csv [--years] [--monthly]
 //
+// --years lists each year's payments, and --monthly pays all pensions monthly in advance.
 // It exits with 1 if a member was refused, after valuing the rest, and with 2 if it couldn't run.
 #include <errno.h>
 #include <inttypes.h>
@@ -107,7 +108,7 @@ static bool add_row(const Reader *reader, pensions_RowList *tables) {
 }
 
 // A spouse gets 24% of the salary if the member dies before retiring, and 60% of the pension after.
-static pensions_BasisOrRefusal compile_plan(const pensions_RowList *tables) {
+static pensions_BasisOrRefusal compile_plan(const pensions_RowList *tables, int64_t instalments) {
   const pensions_Ages spouse_ages = {15, 110};
   pensions_Assumptions plan = {
     .interest = 175 * PERCENT / 100,
@@ -139,17 +140,21 @@ static pensions_BasisOrRefusal compile_plan(const pensions_RowList *tables) {
         {.state = TEXT("widowed early"), .amount = TEXT("salary"), .shares = LIST(Row, {spouse_ages, 24 * PERCENT})},
         {.state = TEXT("widowed"), .amount = TEXT("pension"), .shares = LIST(Row, {spouse_ages, 60 * PERCENT})})}),
   };
+  for (size_t i = 0; i < plan.benefits.size; i++) {
+    pensions_PaymentList *payments = &plan.benefits.data[i].payments;
+    for (size_t j = 0; j < payments->size; j++) payments->data[j].instalments = instalments;
+  }
   return pensions_compile(&plan);
 }
 
-static pensions_Basis load_basis(const char *path) {
+static pensions_Basis load_basis(const char *path, int64_t instalments) {
   pensions_RowList tables[TABLE_COUNT] = {0};
   Reader reader = open_reader(path, "table,first age,last age,chance");
   while (next_line(&reader)) {
     if (!add_row(&reader, tables)) exit(2);
   }
 
-  pensions_BasisOrRefusal basis = compile_plan(tables);
+  pensions_BasisOrRefusal basis = compile_plan(tables, instalments);
   for (int i = 0; i < TABLE_COUNT; i++) free(tables[i].data);
   if (basis.kind == pensions_BasisOrRefusal_failed) {
     report_and_drop(path, &basis.failed);
@@ -203,13 +208,17 @@ static bool value_member(const Reader *reader, const pensions_Basis *basis, bool
 }
 
 int main(int argc, char **argv) {
-  bool by_year = argc == 4 && strcmp(argv[3], "--years") == 0;
-  if (argc != 3 && !by_year) {
-    fputs("usage: batch TABLES.csv MEMBERS.csv [--years]\n", stderr);
+  bool by_year = false, monthly = false;
+  for (int i = 3; i < argc; i++) {
+    if (strcmp(argv[i], "--years") == 0) by_year = true;
+    if (strcmp(argv[i], "--monthly") == 0) monthly = true;
+  }
+  if (argc != 3 + by_year + monthly) {
+    fputs("usage: batch TABLES.csv MEMBERS.csv [--years] [--monthly]\n", stderr);
     return 2;
   }
 
-  pensions_Basis basis = load_basis(argv[1]);
+  pensions_Basis basis = load_basis(argv[1], monthly ? 12 : 1);
   Reader members = open_reader(argv[2], "member,state,age,spouse,pension,salary");
   printf("member%s,old age,disability,spouse,total\n", by_year ? ",year" : "");
   int status = 0;
