@@ -28,6 +28,15 @@ pub data Weights { start: Int, end: Int, denominator: Int }
 pub fn Payment.weights(self) -> Weights {
   proved require 0 <= @instalments <= 12
 
+  // The end's weight is the mean of f over the n instalments. Each f is a whole number of nths.
+  spec n = max(@instalments, 1)
+  spec nths = if @timing == :in_advance { range_list(0, n) } else { range_list(1, n + 1) }
+  claim result.end * n * n == nths.sum() * result.denominator by { cases n }
+
+  // Nothing is lost or paid twice.
+  claim result.start >= 0 and result.end >= 0
+  claim result.start + result.end == result.denominator and result.denominator > 0
+
   count = if @instalments == 0 { 1 } else { @instalments }
   match @timing {
     :in_advance => Weights { start: count + 1, end: count - 1, denominator: 2 * count }

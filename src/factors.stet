@@ -215,6 +215,8 @@ pub fn Factors.add_later(edit self, later: Factors, chance: Precise, delay: Size
 pub fn Factors.add_end_parts(edit self, parts: [EndPart], chance: Precise, year: Size) {
   proved require every part in parts { part.payment < @payments.size }
 
+  claim @payments.size == old @payments.size
+
   for part in parts {
     add_scaled(edit @payments[part.payment].end, [part.share], chance, year)
   }
@@ -263,6 +265,18 @@ pub fn add_scaled(edit sum: Yearly, part: [Precise], scale: Precise, delay: Size
   }
 }
 
+spec fn is_paid(payment: Payment, state: State, age: Int) -> Bool {
+  payment.state == state.name and rate_at(payment.shares, age) != 0
+}
+
+spec fn has_start_part(payment: Payment, state: State, age: Int) -> Bool {
+  is_paid(payment, state, age) and (payment.instalments > 1 or payment.timing == :in_advance)
+}
+
+spec fn has_end_part(payment: Payment, state: State, age: Int) -> Bool {
+  is_paid(payment, state, age) and (payment.instalments > 1 or payment.timing == :in_arrears)
+}
+
 // Splits a state's shares at one age into each payment's start part, and the end parts that aren't
 // zero.
 fn split_shares(payments: [Payment], state: State, age: Int) -> (List<CashFlow>, List<EndPart>) {
@@ -272,8 +286,22 @@ fn split_shares(payments: [Payment], state: State, age: Int) -> (List<CashFlow>,
       and if payment.state == state.name { is_sound_table(payment.shares, state.ages) }
   }
 
+  claim result.0.size == payments.size and every part in result.1 { part.payment < payments.size }
+
+  // No part is left out, made up or there twice.
+  claim every at, payment in payments {
+    result.0[at].start.size == Int(has_start_part(payment, state, age))
+      and result.0[at].end.is_empty()
+      and result.1.count(part => part.payment == at) == Int(has_end_part(payment, state, age))
+  }
+
   var start_parts = List.filled(payments.size, CashFlow {}), end_parts = List<EndPart>()
   for at, payment in payments {
+    invariant every other, each in payments {
+      end_parts.count(part => part.payment == other)
+        == Int(other < at and has_end_part(each, state, age))
+    }
+
     share = yearly_share(payment, state, age) else continue
     Weights { start, end, denominator } = payment.weights()
     if start > 0 {

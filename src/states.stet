@@ -233,6 +233,11 @@ pub fn Transitions.destinations(self, state: State, age: Int) -> List<Destinatio
     result.any(each => each.to == at) == @can_reach(state, age, to)
   }
 
+  // Those who make no move are counted exactly once.
+  claim succeeds
+    and result.sum(each => if each.is_move { 0 } else { each.chance.units })
+      == 1_000_000_000_000 - @sum_of_chances(state.name, age)
+
   var found = List<Destination>()
   for done, move in @moves {
     invariant every at, to in @states {
