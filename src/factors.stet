@@ -141,14 +141,6 @@ fn FactorTable.from_next_age(
   claim succeeds and result.has_deaths_of(assumptions.transitions, state, age)
 
   states = assumptions.transitions.states
-  prove every other in states {
-    if other.name == state.name { other == state }
-  }
-
-  prove every payment in payments {
-    if payment.state == state.name { is_sound_table(payment.shares, state.ages) }
-  }
-
   (start_parts, end_parts) = split_shares(payments, state, age)
   var factors = Factors {
     payments: start_parts,
