@@ -11,7 +11,8 @@ writes no files.
     cc -O2 -iquote out hosts/c/batch.c out/libpensions.a -pthread -o out/batch
     out/batch sample/tables.csv sample/members.csv
 
-That prints the values of a made-up fund. Add `--years` for the payments in each year.
+That prints the values of a made-up fund. After the two files, add `--years` for the payments in each
+year, `--monthly` to pay all of its pensions monthly in advance, or both in either order.
 
     member,old age,disability,spouse,total
     Anna,214422.96,24017.75,49984.27,288424.98
@@ -20,7 +21,8 @@ That prints the values of a made-up fund. Add `--years` for the payments in each
     Didier,509489.36,0.00,119268.79,628758.15
     Erika,0.00,0.00,179366.72,179366.72
 
-Under those tables, 100,000 working members take under a second on one core.
+Under those tables, 100,000 working members take about a second on one core, and half as long again
+with `--monthly`.
 
 ## Call it
 
@@ -36,8 +38,8 @@ Start from [hosts/c/example.c](hosts/c/example.c), a whole caller in 40 lines.
 
 Free a basis, valuation, refusal or message with its `pensions_drop_…` function. Rates are integers
 with 12 decimal places, and money is in centimes. Names in the assumptions have to be UTF-8, and each
-`kind` or `life` one of its constants. Breaking that aborts the process, unless the call is inside
-`pensions_TRY`.
+`kind`, `life` or `timing` one of its constants. Breaking that aborts the process, unless the call is
+inside `pensions_TRY`.
 
 ### Assumptions
 
@@ -45,9 +47,9 @@ with 12 decimal places, and money is in centimes. Names in the assumptions have 
   spouse's, and its tables go by that person's age. At its last age everyone has to leave, or else it
   names a `next` state for the rest, as "working" names "retired".
 - A **move** gives the yearly chance of going from one state to another, or out of the fund. Whoever
-  makes no move stays. A move during one year decides the payment at the start of the next.
-- A **benefit** is a list of payments. Each is due in one state, at the start of each year, as a share
-  of one of the member's named **amounts**. For a lump sum, use a state that everyone leaves in a year.
+  makes no move stays. A move during one year decides the state at its end, and at the next one's start.
+- A **benefit** is a list of payments. Each is due in one state, as a yearly share of one of the
+  member's named **amounts**. For a lump sum, use a state that everyone leaves in a year.
 - A **table** of chances or shares is a list of rows, each for one age or a range. It needs every age of
   its state, so zeros have to be written out.
 - **Interest** is one yearly rate, which may be negative.
@@ -67,6 +69,42 @@ A `spouse` that a C initializer leaves out is `assumed`.
 Someone who's already widowed is valued as a member in a spouse's state, with their own age and the
 amounts of the member who died.
 
+### Instalments
+
+A payment may give its number of equal `instalments` a year, from 1 to 12, and their `timing`, which is
+`pensions_Timing_in_advance` or `pensions_Timing_in_arrears`. A count that's left out, or zero, means
+one, and the default is in advance. Any other count refuses the assumptions, as `bad_instalments`.
+Shares stay yearly, and payments may differ even within one benefit and one state.
+
+Of n instalments, those in advance are due when 0, 1/n, … (n−1)/n of the year has gone, and those in
+arrears at 1/n, … 1. One that's due at the fraction f is weighted 1−f on the year's start and f on its
+end. So monthly in advance puts 13/24 of the yearly amount on the start, and 11/24 on the end.
+
+- The **start part** goes to whoever begins the year in the state, at the share for their age.
+- The **end part** goes to whoever is in the state after that year's moves. Someone who stayed keeps the
+  share for the age at which they began the year.
+- Someone who arrived by a move gets the end part at the share for the age at which they begin the next
+  year. So does a surviving spouse, who counts with the same chance as for that next year.
+- Passing to a `next` state happens after the year's last instalment, even one in arrears. A move into
+  that same state is still a move.
+
+Both parts are listed under that year. The start part is discounted from the year's start, and the end
+part from its end.
+
+Take a member of 65 with 24,000.00 a year, paid with `.instalments = 12`. The start part is 13,000.00
+and the end part 11,000.00. The chances of leaving are 50% at 65 and 66, and 100% at 67.
+
+| Age | There at the start | At the end | Start part | End part | Listed |
+|-|-|-|-|-|-|
+| 65 | 100% | 50% | 13,000.00 | 5,500.00 | 18,500.00 |
+| 66 | 50% | 25% | 6,500.00 | 2,750.00 | 9,250.00 |
+| 67 | 25% | 0% | 3,250.00 | 0.00 | 3,250.00 |
+
+At 2% interest, that's worth 13,000 + (5,500 + 6,500) / 1.02 + (2,750 + 3,250) / 1.02² = 30,531.72.
+Paid yearly in advance, it would be worth 41,531.72.
+
+**A lump sum stays a single instalment in advance,** so leave out its `instalments` and `timing`.
+
 ### Rounding
 
 Each benefit's payments and value are the exact figures, as worked out from the decimals given,
@@ -76,7 +114,8 @@ rounded to the nearest centime. Halves go up, so 70% of 36,580.95 is 25,606.67. 
 - A figure that falls short of the half by less than one part in ten million million (10^13) of
   itself may go either way.
 
-A value is discounted from the unrounded payments, and totals are sums of rounded figures.
+No part or instalment is rounded by itself. A value is discounted from the unrounded payments, and
+totals are sums of rounded figures.
 
 A chance below about 1e-300 loses its digits, which only interest below -85% can make count. Where it
 might, the member is refused as `too_large`, for "the rounding error in a value".
@@ -91,7 +130,8 @@ might, the member is refused as `too_large`, for "the rounding error in a value"
     rate, even a marriage table that no move uses.
   - The chances of leaving a state add up to at most one at every age, in exact decimals. Assumptions
     that keep these first two rules are never refused with the reason `over_one`.
-  - Each move and payment has an entry for each age of its state.
+  - Each move and payment has an entry for each age of its state. Each count of instalments is from 0
+    to 12.
   - A spouses' life table has each of its ages, with no chance over one, and ends with a chance of one.
   - A marriage table, unless it's empty, has each age of every member's state with a move to a spouse's.
     It has no chance over one, and no age difference over 150 years.
@@ -103,6 +143,8 @@ might, the member is refused as `too_large`, for "the rounding error in a value"
 - **A basis's factors are compiled from its own accepted assumptions.** Each state has factors for its
   own ages and no others, and they give a chance to just those deaths by a move to a spouse's state that
   the moves make possible.
+- **A payment's two weights are those of its instalments, and add up to exactly one.** Applying them
+  to the right people and shares is only tested.
 - **A member is valued exactly when all of this holds,** unless they're refused as `too_large`:
   - Their state is declared and has their age. They have each amount, and none is negative.
   - A known spouse's age is in the life table, and an assumed spouse has a marriage table. Someone in a
@@ -119,6 +161,8 @@ might, the member is refused as `too_large`, for "the rounding error in a value"
   and with a model that follows each household year by year in exact fractions. Its plans are drawn,
   with one to nine states at ages from 0 to 150. Some figures are put on half a centime, and just short
   of it.
+- That a change of state never loses or doubles an instalment, and that a plan that's all yearly in
+  advance has each year's payment whole at its start.
 - That `too_large` is only given for figures that don't fit in 64 bits of centimes, or come within 100
   francs of that, or in the corner that "Rounding" describes.
 - That a refusal's reason, subject and age name a fault that the input really has. Tests spoil each part
