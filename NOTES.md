@@ -1,36 +1,44 @@
 # Notes
 
 ## Open questions
-- **Is one interest rate enough?** There's one technical rate for all years, with no yield curve, and
-  no growth of salaries or pensions apart from shares that vary by age.
-- **Do chances depend on more than state and age?** They don't here. For tables by sex or year of
-  birth, the caller compiles a basis for each group.
-- **Can one death bring both a spouse's pension and a sum that's due with or without a spouse?** Not in
-  the same year, since a death is one move, to one state. Such a sum needs a basis of its own.
+- **Should a member with months at their state's last age be valued in its `next` state?** The sample's
+  working members of 64 and 1 to 11 months need a value for "working" at 65, which the tables lack. They're
+  refused, by rule 2, and so are the disabled of that age. Taking "retired" at 65 for the second figure
+  would value them, but it would change their state as well as their age.
+- **What's a member with months worth at the very end of a table?** One who's 110 and a half, where
+  "retired" ends at 110, is refused too. The second figure isn't taken to be zero.
 
 ## What must always hold
 1. The chances of leaving a state never add up to more than one at any age, not even in the last
    decimal place. Chances that add up to exactly one aren't refused for that.
 2. A missing age is never filled in, and nobody drops out of a valuation because a table ran out.
-   Instalments need no age that a yearly payment doesn't.
+   Instalments need no age that a yearly payment doesn't. A member with months needs all that both
+   whole ages do, for their spouse too.
 3. The rounded values of a member's benefits add up exactly to the reported total, and so do each
    year's payments.
-4. A member's figures are what you'd get by following that member through the tables, year by year.
+4. At a whole age, a member's figures are what you'd get by following that member through the tables,
+   year by year. With m months, they're (12−m)/12 of those, plus m/12 of those for the same member a
+   year older, whose known spouse is a year older too.
 5. A spouse is paid only after the member's death, only while alive, and by the spouse's own age.
 6. A bad table or member is refused with a reason. It never crashes the batch job or changes another
    member's value. Malformed names and constants from C are the exception (README.md, "Call it").
 7. Within the two limits in README.md, every benefit's payment and value is the exact figure rounded to
-   the nearest centime, with halves going up. No part of a year or instalment is rounded by itself.
+   the nearest centime, with halves going up. No part of a year, instalment or whole age's figure is
+   rounded by itself.
 8. A change of state never loses or doubles an instalment. Where a benefit pays the same, in the same
    instalments, in all of a member's states and at every age, each year that they're certain to end
    alive and in the fund pays exactly the yearly amount.
 9. A plan whose payments are all yearly in advance has each year's payment due whole at its start. The
    rule for instalments changes none of its figures or refusals.
+10. The rule for months changes no figure or refusal of a member who has none.
+11. With months, each benefit's value lies between its values at the two whole ages, or equals one of them.
 
 ## Other rules
 - Payments are listed up to the last year in which one could be due, even if it rounds to zero.
 - A bad count of instalments is refused even if the payment's shares are all zero. The message names
   the payment's state as well as its benefit.
+- Months outside 0 to 11 refuse that member, with a reason of their own. If a member with months is
+  refused for a missing age, the message names that age, which may be a year more than was given.
 - A count of zero in arrears is one instalment, at the year's end.
 - A table may have ages beyond its state's. Repeats, negative rates and chances of leaving over one are
   refused there too.
@@ -48,3 +56,5 @@
 - The sample batch job reads plain comma-separated lines, with no quoting. It names each refused member,
   values the rest and exits with 1. It exits with 2 if it can't run at all, or a read or a write fails.
   A line with a zero byte in it is refused, and so is an option that's unknown or given twice.
+  A member's age may be written `52+7` or `52+07`. Anything else after the years is a "bad age", and a
+  leading sign is still part of the years, so `+7` is seven years.
