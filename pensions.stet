@@ -25,6 +25,14 @@ pub data Member {
   spouse: Spouse,
   // One for each of the assumptions' `amounts`, in the same order.
   amounts: List<Francs>,
+  // The completed months since the last birthday, from 0 to 11.
+  months: Int = 0,
+}
+
+// A known spouse keeps their difference in age from the member.
+fn Member.a_year_older(self) -> Member {
+  spouse = if @spouse is :aged(age) { Spouse.aged(age + 1) } else { @spouse }
+  Member { ..self, age: @age + 1, spouse }
 }
 
 // Compiled assumptions. Nothing changes a basis, so several threads can value members with one.
@@ -127,6 +135,19 @@ export fn Basis.value(self, member: Member) -> Valuation fails Refusal {
     succeeds or fails Refusal { reason: :too_large, .. }
   }
 
+  if not 0 <= member.months <= 11 {
+    fail Refusal { reason: :bad_months, subject: "the member's months" }
+  }
+
+  expected = @expected_at_whole_age(member)
+  if member.months == 0 { return Valuation.new(expected, @assumptions.interest) }
+
+  older = @expected_at_whole_age(member.a_year_older())
+  Valuation.between(expected, older, member.months, @assumptions.interest)
+}
+
+// Returns each benefit's unrounded payments, taking no account of the member's months.
+fn Basis.expected_at_whole_age(self, member: Member) -> List<CashFlow> fails Refusal {
   name = member.state.utf8() else fail names.unknown("state", member.state.utf8_lossy())
   position = @assumptions.transitions.position(name)
   state = @assumptions.transitions.states[position]
@@ -135,7 +156,7 @@ export fn Basis.value(self, member: Member) -> Valuation fails Refusal {
   @check_amounts(member.amounts)
 
   factors = @with_survivor(@factors.at(position, member.age), member, proof_only(state))
-  Valuation.new(@expected_payments(factors, member.amounts), @assumptions.interest)
+  @expected_payments(factors, member.amounts)
 }
 
 // Reads a decimal such as 0.0125 or 1.25e-2 exactly. Returns none if it isn't a number, is too

@@ -16,6 +16,7 @@ pub table Reason  | words: Str {
   wrong_count     | "don't match the amounts that the assumptions declare"
   too_large       | "is too large to report in centimes"
   bad_instalments | "has to have from 1 to 12 instalments a year"
+  bad_months      | "have to be from 0 to 11"
 }
 
 pub data Refusal {

@@ -75,6 +75,25 @@ pub fn Valuation.new(expected: [CashFlow], interest: Rate) -> Valuation fails Re
   Valuation { total: sum_of(benefits.map(benefit => benefit.value)), payments, benefits }
 }
 
+// Takes each benefit's unrounded payments at two whole ages, for someone who's `months` past the
+// younger.
+pub fn Valuation.between(
+  younger: [CashFlow],
+  older: [CashFlow],
+  months: Int,
+  interest: Rate,
+) -> Valuation fails Refusal {
+  proved require interest > -1 and younger.size == older.size and 0 < months < 12
+
+  var weighted = List.filled(younger.size, CashFlow {})
+  for at, flow in younger {
+    weighted[at].add(flow, Precise.ratio(12 - months, 12))
+    weighted[at].add(older[at], Precise.ratio(months, 12))
+  }
+
+  Valuation.new(weighted, interest)
+}
+
 fn present_value(yearly: [Precise], discount: Precise) -> Precise fails Refusal {
   var value = precise.zero
   for paid in reverse yearly {

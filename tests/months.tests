@@ -1,0 +1,114 @@
+// Members whose age is given in years and months. The figures here don't come from the model.
+
+import /pensions { Member, compile, explain }
+import /src/assumptions { Assumptions, Benefit }
+import /src/refusal { Refusal }
+import /src/samples { ages, flat, paid_in, retirement, row, small_plan }
+import /src/spouses { LifeTable, Marriage, Spouse }
+import /src/states { Move, State }
+
+fn pensioner(age: Int, months: Int, spouse: Spouse = :nobody) -> Member {
+  Member { state: "retired".bytes, age, spouse, amounts: [24_000], months }
+}
+
+fn short_retirement() -> Assumptions {
+  retirement(ages(65, 67), leaving: 0.5, interest: 0.02, shares: [1])
+}
+
+fn verdict(plan: Assumptions, member: Member) -> Text {
+  valuation = compile(plan).value(member) catch refusal { return explain(refusal) }
+  "{valuation.payments} worth {valuation.total}"
+}
+
+fn old_age_pension(age: Int, months: Int) -> Text {
+  verdict(short_retirement(), pensioner(age, months))
+}
+
+test old_age_pension {
+  65, 0  => "[24000.00, 12000.00, 6000.00] worth 41531.72"
+  65, 1  => "[24000.00, 12000.00, 5500.00] worth 41051.13"
+  65, 6  => "[24000.00, 12000.00, 3000.00] worth 38648.21"
+  66, 0  => "[24000.00, 12000.00] worth 35764.71"
+  66, 11 => "[24000.00, 1000.00] worth 24980.39"
+  67, 0  => "[24000.00] worth 24000.00"
+  67, 1  => `state "retired" has no entry at age 68`
+  64, 11 => `state "retired" has no entry at age 64`
+}
+
+test "months that are left out are zero" {
+  member = Member { state: "retired".bytes, age: 65, spouse: :nobody, amounts: [24_000] }
+  expect verdict(short_retirement(), member) == "[24000.00, 12000.00, 6000.00] worth 41531.72"
+}
+
+test "the figures are weighted before they're rounded" {
+  expect verdict(short_retirement(), Member { ..pensioner(65, 6), amounts: [24_000.04] })
+    == "[24000.04, 12000.02, 3000.01] worth 38648.28"
+}
+
+test "months apply with instalments" {
+  expect verdict(paid_in(short_retirement(), 12), pensioner(65, 3))
+    == "[18500.00, 8562.50, 2437.50] worth 29089.97"
+}
+
+test "months outside 0 to 11 are refused" {
+  member = pensioner(65, each(Int.min_value(), -1, 12, Int.max_value()))
+  expect compile(short_retirement()).value(member) fails Refusal { reason: :bad_months, .. }
+  expect verdict(short_retirement(), member) == "the member's months have to be from 0 to 11"
+}
+
+test "a member with months isn't passed to their state's next" {
+  member = Member { ..pensioner(64, 6), state: "working".bytes, amounts: [1000, 4000] }
+  expect verdict(small_plan(), member) == `state "working" has no entry at age 65`
+}
+
+test "years are listed as far as the older age's go, if that's further" {
+  var plan = short_retirement()
+  plan.transitions.moves[0].chances = [row(65, 65, 1), row(66, 66, 0.5), row(67, 67, 1)]
+  expect verdict(plan, pensioner(65, 6)) == "[24000.00, 6000.00] worth 29882.35"
+}
+
+fn plan_with_spouse() -> Assumptions {
+  var plan = retirement(ages(80, 81), leaving: 0.5, interest: 0, shares: [1])
+  plan.transitions.states.push(State { name: "widowed", life: :spouse, ages: ages(78, 80) })
+  plan.transitions.moves[0].to = "widowed"
+  deaths = [row(77, 77, 0.1), row(78, 78, 0.2), row(79, 79, 0.5), row(80, 80, 1)]
+  plan.transitions.moves.push(Move { from: "widowed", to: none, chances: deaths[1..] })
+  plan.spouses.life_table = LifeTable { ages: ages(77, 80), deaths }
+  plan.benefits.push(Benefit { name: "spouse", payments: [flat("widowed", "pension", 0.6)] })
+  plan
+}
+
+test "a known spouse is a year older in the second figure too" {
+  valuation = compile(plan_with_spouse()).value(pensioner(80, 4, :aged(77)))
+  [old_age, spouse] = valuation.benefits else panic("the plan has two benefits")
+  expect old_age.payments == [24_000, 8_000, 0, 0] and old_age.value == 32_000
+  expect spouse.payments == [0, 8_160, 8_832, 3_456] and spouse.value == 20_448
+  expect valuation.total == 52_448
+}
+
+test "months apply to someone who's already widowed" {
+  widow = Member { ..pensioner(78, 6, each(Spouse.nobody, :assumed)), state: "widowed".bytes }
+  expect verdict(plan_with_spouse(), widow) == "[14400.00, 9360.00, 2880.00] worth 26640.00"
+}
+
+test "a known spouse needs both ages in the life table" {
+  expect verdict(plan_with_spouse(), pensioner(80, 0, :aged(80)))
+    == "[24000.00, 12000.00] worth 36000.00"
+  expect verdict(plan_with_spouse(), pensioner(80, 1, :aged(80)))
+    == "the spouses' life table has no entry at age 81"
+}
+
+test "a spouse who could be stranded only at the older age refuses a member with months" {
+  var plan = plan_with_spouse()
+  plan.transitions.moves[0].chances = [row(80, 81, 1)]
+  plan.spouses.marriages = [Marriage { ages: ages(80, 81), chance: 1, age_difference: -1 }]
+  expect verdict(plan, pensioner(80, 0, :assumed)) == "[24000.00, 14400.00] worth 38400.00"
+  expect verdict(plan, pensioner(80, 1, :assumed)) == `state "widowed" has no entry at age 81`
+}
+
+test "the greatest age, or spouse's age, is refused without a year being added to it" {
+  top = Int.max_value()
+  member = each(pensioner(top, 1), pensioner(80, 1, :aged(top)))
+  expect compile(plan_with_spouse()).value(member) fails Refusal { age: some(age), .. }
+    and age == top
+}
