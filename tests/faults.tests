@@ -186,8 +186,10 @@ fn spouse_faults(plan: Assumptions, member: Member, state: State) -> Faults {
 }
 
 // This leaves out the ages at which a spouse is widowed, since it takes the model to find those.
+// The model also asks for the faults a year on, if the member has months.
 pub fn member_faults(plan: Assumptions, member: Member) -> Faults {
   var found: Faults = []
+  if member.months is not 0..=11 { found += fault(:bad_months, "the member's months") }
   if member.amounts.size != plan.amounts.size {
     found += fault(:wrong_count, "the member's amounts")
   }

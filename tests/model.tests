@@ -4,7 +4,7 @@
 import random
 import ./faults { Faults, age_faults, covers, find_state, member_faults, plan_faults }
 import ./fraction { Fraction }
-import ./plans { any_member, any_plan, any_rate, retired }
+import ./plans { any_member, any_member_with_months, any_plan, any_rate, retired, with_months }
 import ./shapes { any_members, any_shape, any_short_shape }
 import /pensions { Basis, Member, compile }
 import /src/assumptions { Assumptions, Benefit, Payment }
@@ -183,6 +183,39 @@ fn modeled(plan: Assumptions, member: Member, years: [Chances]) -> List<Figures>
   })
 }
 
+// The member at their whole age and, if they have months, a year older.
+pub fn whole_ages(member: Member) -> List<Member> {
+  younger = Member { ..member, months: 0 }
+  if member.months == 0 { return [younger] }
+  var older = Member { ..younger, age: member.age + 1 }
+  if member.spouse is :aged(age) { older.spouse = :aged(older.age + (age - member.age)) }
+  [younger, older]
+}
+
+// Weights the benefits' figures at each whole age.
+fn interpolated(by_age: [List<Figures>], months: Int) -> List<Figures> {
+  weights = [Fraction(12 - months, 12), Fraction(months, 12)]
+  var sums = by_age[0].map(_ => Figures { payments: [], value: Fraction(0) })
+  for i, benefits in by_age {
+    for at, figures in benefits {
+      edit sum = sums[at]
+      sum.value = sum.value.plus(figures.value.times(weights[i]))
+      sum.payments.grow_to(figures.payments.size, Fraction(0))
+      for year, paid in figures.payments {
+        sum.payments[year] = sum.payments[year].plus(paid.times(weights[i]))
+      }
+    }
+  }
+
+  sums
+}
+
+// Returns the figures of a member who has no faults.
+fn exact_figures(plan: Assumptions, member: Member) -> List<Figures> {
+  by_age = whole_ages(member).map(whole => modeled(plan, whole, followed(plan, whole)))
+  interpolated(by_age, member.months)
+}
+
 fn expect_rounded(reported: Francs, exact: Fraction) {
   if not exact.is_below(Fraction(10_000_000_000)) {
     // From here on, a figure is only good to about 15 digits before it's rounded.
@@ -238,9 +271,16 @@ fn expect_figures(valuation: Valuation, benefits: [Figures]) {
 
 // Expects a refusal that names one of the member's faults, or else the model's figures.
 fn expect_member_as_modeled(basis: Basis, plan: Assumptions, member: Member) {
-  var found = member_faults(plan, member)
-  years = if found.is_empty() { followed(plan, member) } else { [] }
-  found += strays(plan, years)
+  var found = member_faults(plan, member), by_age = List<List<Figures>>()
+  if found.is_empty() {
+    for whole in whole_ages(member) {
+      faults = member_faults(plan, whole)
+      years = if faults.is_empty() { followed(plan, whole) } else { [] }
+      found += faults + strays(plan, years)
+      if found.is_empty() { by_age.push(modeled(plan, whole, years)) }
+    }
+  }
+
   if not found.is_empty() {
     expect basis.value(member) fails Refusal(refusal) and found.has(refusal)
     return
@@ -248,9 +288,9 @@ fn expect_member_as_modeled(basis: Basis, plan: Assumptions, member: Member) {
 
   // At the top of 64 bits, 15 digits leave a hundred francs open.
   top = Int.max_value() / 100
-  benefits = modeled(plan, member, years)
+  benefits = interpolated(by_age, member.months)
   valuation = basis.value(member) catch Refusal { reason: :too_large, .. } {
-    expect exceeds(benefits, top - 100) or may_be_imprecise(plan, benefits)
+    expect exceeds(benefits, top - 100) or by_age.any(whole => may_be_imprecise(plan, whole))
     return
   }
 
@@ -271,7 +311,7 @@ pub fn expect_as_modeled(plan: Assumptions, members: [Member]) {
 }
 
 fn expect_valued_as_modeled(plan: Assumptions, member: Member) {
-  expect_figures(compile(plan).value(member), modeled(plan, member, followed(plan, member)))
+  expect_figures(compile(plan).value(member), exact_figures(plan, member))
 }
 
 test "every figure agrees with following the household year by year" (seed: u32) {
@@ -279,6 +319,14 @@ test "every figure agrees with following the household year by year" (seed: u32)
   plan = any_plan(edit rng)
   for state in plan.transitions.states {
     expect_valued_as_modeled(plan, any_member(edit rng, plan, state))
+  }
+}
+
+test "with months, every figure agrees with weighting the two whole ages" (seed: u32) {
+  var rng = random.new(seed)
+  plan = any_plan(edit rng)
+  for state in plan.transitions.states {
+    expect_valued_as_modeled(plan, any_member_with_months(edit rng, plan, state))
   }
 }
 
@@ -292,6 +340,13 @@ test "a sound plan of any shape is accepted, and agrees with the model" (seed: u
   var rng = random.new(seed)
   plan = any_short_shape(edit rng)
   expect_shape_as_modeled(edit rng, plan)
+}
+
+test "members with months agree with the model in a plan of any shape" (seed: u32) {
+  var rng = random.new(seed)
+  plan = any_short_shape(edit rng)
+  members = plan.transitions.states.flat_map(state => any_members(edit rng, plan, state))
+  expect_as_modeled(plan, with_months(edit rng, members))
 }
 
 test "a plan for whole lifetimes is accepted, and agrees with the model" {
@@ -327,8 +382,7 @@ fn expect_halves_as_modeled(edit rng: random.Rng, take plan: Assumptions, take m
   member.amounts.push(0.01)
   benefit = copy plan.benefits[0]
   plan.benefits = [benefit, Benefit { name: "top-up", payments: top_up(plan, 1) }]
-  [base, extra] =
-    modeled(plan, member, followed(plan, member)) else panic("the plan has two benefits")
+  [base, extra] = exact_figures(plan, member) else panic("the plan has two benefits")
 
   year = rng.below(base.payments.size)
   shares = shares_around_half(base.value, extra.value)
@@ -346,6 +400,13 @@ test "any figure goes up on half a centime, and down just short of it" (seed: u3
   var rng = random.new(seed)
   plan = any_plan(edit rng)
   member = any_member(edit rng, plan, plan.transitions.states[0])
+  expect_halves_as_modeled(edit rng, plan, member)
+}
+
+test "with months, any figure goes up on half a centime, and down just short of it" (seed: u32) {
+  var rng = random.new(seed)
+  plan = any_plan(edit rng)
+  member = any_member_with_months(edit rng, plan, plan.transitions.states[0])
   expect_halves_as_modeled(edit rng, plan, member)
 }
 

@@ -122,3 +122,16 @@ pub fn any_member(edit rng: random.Rng, plan: Assumptions, state: State) -> Memb
     amounts: plan.amounts.map(_ => Francs.units(rng.below(50_000_000))),
   }
 }
+
+// Someone whose ages are still in `any_plan`'s tables a year on.
+pub fn any_member_with_months(edit rng: random.Rng, plan: Assumptions, state: State) -> Member {
+  var member = any_member(edit rng, plan, state)
+  member.age = min(member.age, state.ages.last - 1)
+  if member.spouse is :aged(age) { member.spouse = :aged(min(age, married.last - 1)) }
+  Member { ..member, months: rng.between(1, 11) }
+}
+
+// Gives each member some months, whether or not the tables have their next age.
+pub fn with_months(edit rng: random.Rng, members: [Member]) -> List<Member> {
+  members.map(member => Member { ..member, months: rng.between(1, 11) })
+}

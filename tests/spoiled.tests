@@ -3,7 +3,7 @@
 
 import random
 import ./model { expect_as_modeled }
-import ./plans { any_plan }
+import ./plans { any_plan, with_months }
 import ./shapes { any_members, any_short_shape }
 import /pensions { Member }
 import /src/assumptions { Assumptions }
@@ -122,12 +122,13 @@ fn spoil_plan(edit plan: Assumptions, edit rng: random.Rng, number: Int) {
 
 fn spoil_member(edit member: Member, edit rng: random.Rng, plan: Assumptions, number: Int) {
   spouse_age = if member.spouse is :aged(age) { age } else { member.age }
-  match rng.below(6) {
+  match rng.below(7) {
     0 => member.state = wrong_state(edit rng, plan.transitions).bytes
     1 => member.state.push(u8.wrap(number))
     2 => member.age = wrong_age(edit rng, member.age, number)
     3 => member.spouse = :aged(wrong_age(edit rng, spouse_age, number))
     4 => member.amounts[rng.below(member.amounts.size)] = Francs.units(number)
+    5 => member.months = [-1, 12, number][rng.below(3)]
     else => spoil_list(edit member.amounts, edit rng)
   }
 }
@@ -153,6 +154,7 @@ test "a spoiled member is refused for a fault that they have, or valued rightly"
 ) {
   var rng = random.new(seed)
   var (plan, members) = any_fund(edit rng)
+  members += with_months(edit rng, members)
   for edit member in members {
     if rng.chance(0.8) { spoil_member(edit member, edit rng, plan, number) }
   }

@@ -2,7 +2,7 @@
 
 import random
 import ./model { expect_as_modeled }
-import ./plans { draw_instalments }
+import ./plans { draw_instalments, with_months }
 import ./shapes { any_members }
 import /pensions { Member, compile, explain }
 import /src/assumptions { Assumptions, Benefit }
@@ -81,5 +81,5 @@ test "a plan that hardly anyone survives agrees with the model" (seed: u32) {
   draw_instalments(edit rng, edit plan.benefits)
   if rng.chance(0.7) { plan.interest = any_small_rate(edit rng) - 1 }
   members = plan.transitions.states.flat_map(state => any_members(edit rng, plan, state))
-  expect_as_modeled(plan, members)
+  expect_as_modeled(plan, members + with_months(edit rng, members))
 }
