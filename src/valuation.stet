@@ -47,7 +47,6 @@ pub fn Valuation.new(expected: [CashFlow], interest: Rate) -> Valuation fails Re
   }
 
   years = expected.map(flow => max(flow.start.size, flow.end.size)).max() else 0
-  discount = Precise.ratio(Rate(1).units, i128(Rate(1).units) + interest.units)
   var benefits = List<BenefitValue>()
   for flow in expected {
     invariant every benefit in benefits {
@@ -56,8 +55,7 @@ pub fn Valuation.new(expected: [CashFlow], interest: Rate) -> Valuation fails Re
 
     var payments = flow.by_year().map(paid => rounded(paid))
     payments.grow_to(years, 0)
-    value = rounded(present_value(flow.by_due_date(), discount))
-    benefits.push(BenefitValue { value, payments })
+    benefits.push(BenefitValue { value: value_of(flow, interest), payments })
   }
 
   var payments = List<Francs>()
@@ -91,7 +89,23 @@ pub fn Valuation.between(
     weighted[at].add(older[at], Precise.ratio(months, 12))
   }
 
-  Valuation.new(weighted, interest)
+  // An exact value lies between those at the two ages, but a float's last digit can tip it just
+  // outside. An age whose own value is too large to report sets no bounds.
+  var valuation = Valuation.new(weighted, interest)
+  for at, edit benefit in valuation.benefits {
+    (a, b) = (value_of(younger[at], interest), value_of(older[at], interest)) catch _ { continue }
+    benefit.value = benefit.value.clamp(min(a, b), max(a, b))
+  }
+
+  valuation.total = sum_of(valuation.benefits.map(benefit => benefit.value))
+  valuation
+}
+
+fn value_of(flow: CashFlow, interest: Rate) -> Francs fails Refusal {
+  proved require interest > -1
+
+  discount = Precise.ratio(Rate(1).units, i128(Rate(1).units) + interest.units)
+  rounded(present_value(flow.by_due_date(), discount))
 }
 
 fn present_value(yearly: [Precise], discount: Precise) -> Precise fails Refusal {

@@ -1,11 +1,15 @@
 // Members whose age is given in years and months. The figures here don't come from the model.
 
+import random
+import ./model { whole_ages }
+import ./plans { any_member_with_months, any_plan }
 import /pensions { Member, compile, explain }
 import /src/assumptions { Assumptions, Benefit }
 import /src/refusal { Refusal }
 import /src/samples { ages, flat, paid_in, retirement, row, small_plan }
 import /src/spouses { LifeTable, Marriage, Spouse }
 import /src/states { Move, State }
+import /src/valuation { Francs }
 
 fn pensioner(age: Int, months: Int, spouse: Spouse = :nobody) -> Member {
   Member { state: "retired".bytes, age, spouse, amounts: [24_000], months }
@@ -111,4 +115,44 @@ test "the greatest age, or spouse's age, is refused without a year being added t
   member = each(pensioner(top, 1), pensioner(80, 1, :aged(top)))
   expect compile(plan_with_spouse()).value(member) fails Refusal { age: some(age), .. }
     and age == top
+}
+
+fn expect_between_whole_ages(plan: Assumptions, member: Member) {
+  basis = compile(plan)
+  [younger, older] =
+    whole_ages(member).map(whole => basis.value(whole)) else panic("the member has months")
+  for at, benefit in basis.value(member).benefits {
+    (a, b) = (younger.benefits[at].value, older.benefits[at].value)
+    expect min(a, b) <= benefit.value <= max(a, b)
+  }
+}
+
+test "each benefit's value lies between those at the two whole ages" (seed: u32) {
+  var rng = random.new(seed)
+  plan = any_plan(edit rng)
+  for state in plan.transitions.states {
+    expect_between_whole_ages(plan, any_member_with_months(edit rng, plan, state))
+  }
+}
+
+// Each of these amounts is halfway between two floats, so the least error can tip it either way.
+test "months don't move a value that's the same at both ages, however large" {
+  var plan = short_retirement()
+  plan.transitions.moves[0].chances = [row(65, 67, 1)]
+  for i in 0..50 {
+    amount = Francs((1 << 53) + 2 * i + 1)
+    for months in 1..=11 {
+      expect_between_whole_ages(plan, Member { ..pensioner(65, months), amounts: [amount] })
+    }
+  }
+}
+
+test "a value that fits is reported, even if it wouldn't fit at one of the whole ages" {
+  plan = retirement(ages(65, 66), leaving: 0, interest: 0, shares: [1])
+  member = Member { ..pensioner(65, 6), amounts: [60_000_000_000_000_000] }
+  expect compile(plan).value(member).total == 90_000_000_000_000_000
+  expect compile(plan).value(Member { ..member, months: each(0, 1) }) fails Refusal {
+    reason: :too_large,
+    ..,
+  }
 }
