@@ -49,6 +49,52 @@ done
 batch 2 "$usage" --monthly sample/tables.csv sample/members.csv
 batch 2 "$usage" sample/tables.csv
 
+# Ages in years and months.
+cat >"$work/months" <<END
+member,state,age,spouse,pension,salary
+Anna,working,25+4,assumed,28000,62000
+Beat,working,52+07,49,41500.50,98000
+Chiara,disabled,58+0,nobody,22000,71000
+Didier,retired,70+11,67,36000,0
+Erika,widowed,81+6,nobody,30000,0
+END
+cat >"$work/values" <<END
+member,old age,disability,spouse,total
+Anna,215725.69,23971.28,50251.07,289948.04
+Beat,532613.34,17764.57,131033.94,681411.85
+Chiara,295748.33,180597.15,0.00,476345.48
+Didier,492821.99,0.00,117661.47,610483.46
+Erika,0.00,0.00,175288.49,175288.49
+END
+batch 0 "" sample/tables.csv "$work/months"
+diff "$work/values" "$work/out"
+batch 0 "" sample/tables.csv "$work/months" --monthly
+grep -qx 'Beat,518240.69,18891.85,131033.94,668166.48' "$work/out"
+
+# Gives Beat this age and spouse, and expects this complaint and the others' values.
+refuses_beat() {
+  sed "s/52+07,49/$1,$2/" "$work/months" >"$work/beat"
+  batch 1 "$3" sample/tables.csv "$work/beat"
+  grep -v Beat "$work/values" | diff - "$work/out"
+}
+
+refuses_beat 52+12 49 "Beat: the member's months have to be from 0 to 11"
+for age in 52+ 52+-1 52+7+1 52.5 52++7 52+007 '52+ 7' '52+7 ' '52 +7' 52+7x + ++7 99999999999999999999+7; do
+  refuses_beat "$age" 49 "$work/beat:3: bad age"
+done
+refuses_beat 52+07 49+3 "$work/beat:3: bad spouse"
+refuses_beat 64+1 49 'Beat: state "working" has no entry at age 65'
+refuses_beat +7 49 'Beat: state "working" has no entry at age 7'
+
+# A whole age may have a sign, spaces or zeros in front. Tables have no months.
+for age in +52 ' +52' 052 52+00; do
+  sed "s/,52,/,$age,/" sample/members.csv >"$work/whole"
+  batch 0 "" sample/tables.csv "$work/whole"
+  diff sample/values.csv "$work/out"
+done
+sed 's/^death,18,/death,18+0,/' sample/tables.csv >"$work/table"
+batch 2 "$work/table:2: bad age" "$work/table" sample/members.csv
+
 # A chance of 0.9669 of 14,250.00 is 13,778.325, and the half goes up.
 {
   head -n 1 sample/members.csv
@@ -129,13 +175,16 @@ for at in $(seq 0 $(($(wc -c <sample/tables.csv) - 1))); do
   damaged 2 "$work/failing_batch" "$work/failing" sample/members.csv
 done
 
-# A large fund, in which every printed row adds up.
+# A large fund, without months and with them, in which every printed row adds up.
 awk 'BEGIN {
   print "member,state,age,spouse,pension,salary"
   for (i = 0; i < 100000; i++)
     print i ",working," 18 + i % 47 "," (i % 2 ? "assumed" : 18 + i % 53) "," 9000 + i ".35," 50000 + i
 }' >"$work/large"
-for options in "" --monthly; do
-  batch 0 "" sample/tables.csv "$work/large" $options
-  tr -d . <"$work/out" | awk -F, 'NR > 1 && $5 > 0 && $2 + $3 + $4 == $5 { good++ } END { exit good != 100000 }'
+awk -F, -v OFS=, 'NR > 1 && $3 < 64 { $3 = $3 "+" NR % 12 } 1' "$work/large" >"$work/large_months"
+for fund in large large_months; do
+  for options in "" --monthly; do
+    batch 0 "" sample/tables.csv "$work/$fund" $options
+    tr -d . <"$work/out" | awk -F, 'NR > 1 && $5 > 0 && $2 + $3 + $4 == $5 { good++ } END { exit good != 100000 }'
+  done
 done

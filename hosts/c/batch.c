@@ -2,6 +2,7 @@
 //
 //   batch TABLES.csv MEMBERS.csv [--years] [--monthly]
 //
+// A member's age is in whole years, as in 52, or in years and months, as in 52+7.
 // --years lists each year's payments, and --monthly pays all pensions monthly in advance.
 // It exits with 1 if a member was refused, after valuing the rest, and with 2 if it couldn't run.
 #include <errno.h>
@@ -76,6 +77,19 @@ static bool read_age(const char *cell, int64_t *age) {
   errno = 0;
   *age = strtoll(cell, &end, 10);
   return end != cell && !*end && !errno;
+}
+
+// Reads 52 or 52+7, and cuts the cell after the years. The library judges the number of months.
+static bool read_age_and_months(char *cell, pensions_Member *member) {
+  char *plus;
+  strtoll(cell, &plus, 10);  // A plus sign in front of the years is part of them.
+  if (*plus == '+') {
+    size_t digits = strspn(plus + 1, "0123456789");
+    if (digits < 1 || digits > 2 || plus[1 + digits]) return false;
+    member->months = atoi(plus + 1);
+    *plus = 0;
+  }
+  return read_age(cell, &member->age);
 }
 
 static bool read_spouse(const char *cell, pensions_Spouse *spouse) {
@@ -194,7 +208,7 @@ static bool value_member(const Reader *reader, const pensions_Basis *basis, bool
     .state = {(uint8_t *)cells[1], strlen(cells[1]), 0},
     .amounts = LIST(Decimal2, pension.value, salary.value),
   };
-  if (!read_age(cells[2], &member.age)) return complain(reader, "bad age");
+  if (!read_age_and_months(cells[2], &member)) return complain(reader, "bad age");
   if (!read_spouse(cells[3], &member.spouse)) return complain(reader, "bad spouse");
 
   pensions_ValuationOrRefusal valuation = pensions_Basis_value(basis, &member);
