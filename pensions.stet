@@ -31,6 +31,15 @@ pub data Member {
 
 // A known spouse keeps their difference in age from the member.
 fn Member.a_year_older(self) -> Member {
+  proved require @age <= 150 and if @spouse is :aged(age) { age <= 150 }
+
+  claim result.age == @age + 1 and result.state == @state and result.amounts == @amounts
+  claim if @spouse is :aged(age) {
+    result.spouse is :aged(older) and older - result.age == age - @age
+  } else {
+    result.spouse == @spouse
+  }
+
   spouse = if @spouse is :aged(age) { Spouse.aged(age + 1) } else { @spouse }
   Member { ..self, age: @age + 1, spouse }
 }
@@ -102,6 +111,24 @@ spec fn Basis.strands_nobody(self, member: Member, state: State) -> Bool {
   }
 }
 
+// Whether the assumptions have all that this member needs at their whole age.
+spec fn Basis.covers(self, member: Member) -> Bool {
+  any state in @assumptions.transitions.states {
+    member.is_sound_in(state, @assumptions) and @strands_nobody(member, state)
+  }
+}
+
+// This says when that's sure to be so, without asking which deaths are possible for this member.
+spec fn Basis.surely_covers(self, member: Member) -> Bool {
+  transitions = @assumptions.transitions
+  (any state in transitions.states { member.is_sound_in(state, @assumptions) })
+    and every into in transitions.states {
+      every year in 0..=150 {
+        not (transitions.has_death(into, member.age + year) and @strands_spouse(member, into, year))
+      }
+    }
+}
+
 // Returns a member's expected payments by year and their value today, split by benefit.
 export fn Basis.value(self, member: Member) -> Valuation fails Refusal {
   claim if succeeds {
@@ -110,7 +137,9 @@ export fn Basis.value(self, member: Member) -> Valuation fails Refusal {
 
   claim if succeeds {
     any state in @assumptions.transitions.states {
-      state.name.bytes == member.state and state.ages.first <= member.age <= state.ages.last
+      state.name.bytes == member.state
+        and 12 * state.ages.first <= 12 * member.age + member.months <= 12 * state.ages.last
+        and state.ages.first <= member.age <= state.ages.last
     }
   }
 
@@ -119,35 +148,69 @@ export fn Basis.value(self, member: Member) -> Valuation fails Refusal {
   }
 
   // Apart from figures that are too large, these are just the members who are valued.
-  spec transitions = @assumptions.transitions
-  claim (succeeds or fails Refusal { reason: :too_large, .. }) == any state in transitions.states {
-    member.is_sound_in(state, @assumptions) and @strands_nobody(member, state)
+  claim (succeeds or fails Refusal { reason: :too_large, .. })
+    == (0 <= member.months <= 11
+      and @covers(member)
+      and (member.months == 0 or @covers(member.a_year_older())))
+
+  claim if 0 <= member.months <= 11
+      and @surely_covers(member)
+      and (member.months == 0 or @surely_covers(member.a_year_older())) {
+    succeeds or fails Refusal { reason: :too_large, .. }
   }
 
-  // This says when that's sure to be so, by the assumptions alone.
-  claim if (any state in transitions.states { member.is_sound_in(state, @assumptions) })
-      and every into in transitions.states {
-        every year in 0..=150 {
-          not (transitions.has_death(into, member.age + year)
-            and @strands_spouse(member, into, year))
-        }
-      } {
-    succeeds or fails Refusal { reason: :too_large, .. }
+  claim if not 0 <= member.months <= 11 { fails Refusal { reason: :bad_months, .. } }
+
+  // `months_lie_between` rests on these two. `returns _` says that the call does return.
+  claim if succeeds and member.months == 0 {
+    @expected_at_whole_age(member) returns _
+      and result.has_values_of(@expected_at_whole_age(member), @assumptions.interest)
+  }
+
+  claim if succeeds and member.months != 0 {
+    first = Member { ..member, months: 0 }
+    @expected_at_whole_age(first) returns a
+      and @expected_at_whole_age(first.a_year_older()) returns b
+      and result.lies_between(a, b, @assumptions.interest)
   }
 
   if not 0 <= member.months <= 11 {
     fail Refusal { reason: :bad_months, subject: "the member's months" }
   }
 
-  expected = @expected_at_whole_age(member)
-  if member.months == 0 { return Valuation.new(expected, @assumptions.interest) }
+  interest = @assumptions.interest
+  if member.months == 0 {
+    return Valuation.new(@expected_at_whole_age(member), interest)
+  }
 
-  older = @expected_at_whole_age(member.a_year_older())
-  Valuation.between(expected, older, member.months, @assumptions.interest)
+  whole = Member { ..member, months: 0 }
+  younger = @expected_at_whole_age(whole)
+  older = @expected_at_whole_age(whole.a_year_older())
+  Valuation.between(younger, older, member.months, interest)
 }
 
-// Returns each benefit's unrounded payments, taking no account of the member's months.
+// With months, each benefit's value lies between its values at the two whole ages.
+pub proof fn months_lie_between(basis: Basis, member: Member) {
+  claim if member.months != 0
+      and basis.value(member) returns valued
+      and basis.value(Member { ..member, months: 0 }) returns younger
+      and basis.value(Member { ..member, months: 0 }.a_year_older()) returns older {
+    every at, benefit in valued.benefits {
+      (a, b) = (younger.benefits[at].value, older.benefits[at].value)
+      a <= benefit.value <= b or b <= benefit.value <= a
+    }
+  }
+}
+
+// Returns each benefit's unrounded payments.
 fn Basis.expected_at_whole_age(self, member: Member) -> List<CashFlow> fails Refusal {
+  proved require member.months == 0
+
+  claim succeeds == @covers(member)
+  claim if @surely_covers(member) { succeeds }
+  claim never fails Refusal { reason: :too_large, .. }
+  claim if succeeds { result.size == @assumptions.benefits.size }
+
   name = member.state.utf8() else fail names.unknown("state", member.state.utf8_lossy())
   position = @assumptions.transitions.position(name)
   state = @assumptions.transitions.states[position]

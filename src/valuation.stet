@@ -35,6 +35,29 @@ pub spec fn BenefitValue.is_never_negative(self) -> Bool {
   @value >= 0 and every paid in @payments { paid >= 0 }
 }
 
+// Whether each benefit has the value of its own unrounded payments.
+pub spec fn Valuation.has_values_of(self, expected: [CashFlow], interest: Rate) -> Bool {
+  interest > -1 and @benefits.size == expected.size and every at, benefit in @benefits {
+    value_of(expected[at], interest) returns _ and benefit.value == value_of(expected[at], interest)
+  }
+}
+
+// Whether each benefit's value is between those of these two sets of payments, if both have one.
+pub spec fn Valuation.lies_between(
+  self,
+  younger: [CashFlow],
+  older: [CashFlow],
+  interest: Rate,
+) -> Bool {
+  interest > -1
+    and @benefits.size == younger.size == older.size
+    and every at, benefit in @benefits {
+      if value_of(younger[at], interest) returns a and value_of(older[at], interest) returns b {
+        min(a, b) <= benefit.value <= max(a, b)
+      }
+    }
+}
+
 // Takes each benefit's unrounded payments by year. The totals are sums of rounded figures, so that
 // adding a benefit never moves a centime into or out of another.
 pub fn Valuation.new(expected: [CashFlow], interest: Rate) -> Valuation fails Refusal {
@@ -45,6 +68,8 @@ pub fn Valuation.new(expected: [CashFlow], interest: Rate) -> Valuation fails Re
   claim if succeeds {
     every benefit in result.benefits { benefit.is_never_negative() }
   }
+
+  claim if succeeds { result.has_values_of(expected, interest) }
 
   years = expected.map(flow => max(flow.start.size, flow.end.size)).max() else 0
   var benefits = List<BenefitValue>()
@@ -82,6 +107,14 @@ pub fn Valuation.between(
   interest: Rate,
 ) -> Valuation fails Refusal {
   proved require interest > -1 and younger.size == older.size and 0 < months < 12
+
+  claim succeeds or fails Refusal { reason: :too_large, .. }
+  claim if succeeds { result.adds_up() and result.benefits.size == younger.size }
+  claim if succeeds {
+    every benefit in result.benefits { benefit.is_never_negative() }
+  }
+
+  claim if succeeds { result.lies_between(younger, older, interest) }
 
   var weighted = List.filled(younger.size, CashFlow {})
   for at, flow in younger {
