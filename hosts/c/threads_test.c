@@ -42,6 +42,14 @@ static void *value_members(void *basis) {
     assert(valuation.kind == pensions_ValuationOrRefusal_ok);
     assert(valuation.ok.payments.size == (size_t)years && valuation.ok.total == years * pension);
     pensions_drop_Valuation(&valuation.ok);
+    if (member.age == OLDEST) continue;
+
+    // Each month takes a twelfth off the last year's payment.
+    member.months = 1 + pension % 11;
+    valuation = pensions_Basis_value(basis, &member);
+    assert(valuation.kind == pensions_ValuationOrRefusal_ok && valuation.ok.payments.size == (size_t)years);
+    assert(valuation.ok.total == ((12 * years - member.months) * pension + 6) / 12);
+    pensions_drop_Valuation(&valuation.ok);
   }
   return NULL;
 }
