@@ -39,6 +39,7 @@
   the payment's state as well as its benefit.
 - Months outside 0 to 11 refuse that member, with a reason of their own. If a member with months is
   refused for a missing age, the message names that age, which may be a year more than was given.
+- With months, it's the weighted figures that have to fit in 64 bits, and not those at each whole age.
 - A count of zero in arrears is one instalment, at the year's end.
 - A table may have ages beyond its state's. Repeats, negative rates and chances of leaving over one are
   refused there too.

@@ -21,8 +21,10 @@ year, `--monthly` to pay all of its pensions monthly in advance, or both in eith
     Didier,509489.36,0.00,119268.79,628758.15
     Erika,0.00,0.00,179366.72,179366.72
 
+A member's age may be written in years and months, as `52+7` or `52+07`. A spouse's age is whole.
+
 Under those tables, 100,000 working members take about a second on one core, and half as long again
-with `--monthly`.
+with `--monthly`. A member with months takes about twice as long as one without.
 
 ## Call it
 
@@ -105,6 +107,28 @@ Paid yearly in advance, it would be worth 41,531.72.
 
 **A lump sum stays a single instalment in advance,** so leave out its `instalments` and `timing`.
 
+### Years and months
+
+Beside their whole `age`, a member may give the completed `months` since their last birthday, from 0 to
+11. Left out, they're zero. Any other number refuses that member, as `bad_months`.
+
+With m months, a benefit's value is (12−m)/12 of its value at the whole age, plus m/12 of its value for
+the same member a year older. So is its payment in each year, and years are listed as far as the longer
+of the two lists goes. This applies to widows and widowers too, and with any instalments. A known
+spouse's age stays whole, and they're a year older in the second figure.
+
+Take the member above, paid yearly in advance, at 65 with `.months = 1`.
+
+| Age | Weight | First year | Second | Third | Value |
+|-|-|-|-|-|-|
+| 65 | 11/12 | 24,000.00 | 12,000.00 | 6,000.00 | 41,531.72 |
+| 66 | 1/12 | 24,000.00 | 12,000.00 | | 35,764.71 |
+| 65 and 1 month | | 24,000.00 | 12,000.00 | 5,500.00 | 41,051.13 |
+
+**A member with months needs both ages in the tables,** and so does their spouse. At a state's last age
+they're refused as `missing_age`, even if it has a `next` state. So the sample refuses a working member
+of `64+6`, since "working" has no age 65.
+
 ### Rounding
 
 Each benefit's payments and value are the exact figures, as worked out from the decimals given,
@@ -114,8 +138,8 @@ rounded to the nearest centime. Halves go up, so 70% of 36,580.95 is 25,606.67. 
 - A figure that falls short of the half by less than one part in ten million million (10^13) of
   itself may go either way.
 
-No part or instalment is rounded by itself. A value is discounted from the unrounded payments, and
-totals are sums of rounded figures.
+No part or instalment is rounded by itself, and months weight the unrounded figures. A value is
+discounted from the unrounded payments, and totals are sums of rounded figures.
 
 A chance below about 1e-300 loses its digits, which only interest below -85% can make count. Where it
 might, the member is refused as `too_large`, for "the rounding error in a value".
@@ -151,16 +175,21 @@ might, the member is refused as `too_large`, for "the rounding error in a value"
     spouse's state needs neither, but has no second age.
   - No death that's possible for them, however unlikely, can leave a spouse at an age that the spouse's
     state lacks.
+  - Their months are from 0 to 11. If those aren't zero, all of the above holds a year older too, with a
+    known spouse a year older as well.
+- **With months, each benefit's value lies between its values at the two whole ages,** or equals one of
+  them, provided that neither age is refused as `too_large`. The code holds each value to that range,
+  since a float's last digit could tip it outside. Where it falls in the range is only tested.
 - **The rounded values of the benefits add up exactly to the total,** and so do each year's payments.
   None is negative.
 
 ## What's only tested
 
-- The figures themselves, including when a spouse is paid, their rounding and the number of years
-  listed. They're worked out in pairs of 64-bit floats. Tests compare them with cases worked by hand,
-  and with a model that follows each household year by year in exact fractions. Its plans are drawn,
-  with one to nine states at ages from 0 to 150. Some figures are put on half a centime, and just short
-  of it.
+- The figures themselves, including when a spouse is paid, how months are weighted, their rounding and
+  the number of years listed. They're worked out in pairs of 64-bit floats. Tests compare them with
+  cases worked by hand, and with a model that follows each household year by year in exact fractions.
+  Its plans are drawn, with one to nine states at ages from 0 to 150. Some figures are put on half a
+  centime, and just short of it.
 - That a change of state never loses or doubles an instalment, and that a plan that's all yearly in
   advance has each year's payment whole at its start.
 - That `too_large` is only given for figures that don't fit in 64 bits of centimes, or come within 100
