@@ -146,9 +146,12 @@ might, the member is refused as `too_large`, for "the rounding error in a value"
 
 ## What's proved
 
-- **No table or member makes the library panic.** No index, sum or lookup rests on a check at run time.
-  That leaves out running out of memory, and the names and constants under "Call it", which are
-  checked on every call from C.
+The proofs say what's accepted and that the figures add up. That the figures are the right ones is only
+tested.
+
+- **No table or member makes the library panic.** That leaves out running out of memory, and the names
+  and constants under "Call it", which are checked on every call from C. It takes `stet release` to
+  prove this rule.
 - **Assumptions are accepted exactly when all of this holds:**
   - Every age is within 0 to 150, and no range is backwards. No table repeats an age or has a negative
     rate, even a marriage table that no move uses.
@@ -159,17 +162,19 @@ might, the member is refused as `too_large`, for "the rounding error in a value"
   - A spouses' life table has each of its ages, with no chance over one, and ends with a chance of one.
   - A marriage table, unless it's empty, has each age of every member's state with a move to a spouse's.
     It has no chance over one, and no age difference over 150 years.
-  - No state ends with people who have nowhere to go, and nobody can move into a state at an age that
-    it lacks. A spouse's first state depends on the member, and is covered below.
+  - A `next` state has the age at which people pass to it. In a state with no `next`, everyone leaves
+    at the last age.
+  - Nobody can move into a state at an age that it lacks. The age at which a spouse is widowed is
+    checked for each member instead, as below.
   - No move leads back to its own state or from a spouse's to a member's, and a `next` state is the same
     person's.
   - Each name that's used is declared, and none is declared twice. Interest is more than -100%.
-- **A basis's factors are compiled from its own accepted assumptions.** Each state has factors for its
-  own ages and no others, and they give a chance to just those deaths by a move to a spouse's state that
-  the moves make possible.
-- **A payment's two weights are those of its instalments, and add up to exactly one.** Applying them
-  to the right people and shares is only tested.
-- **A member is valued exactly when all of this holds,** unless they're refused as `too_large`:
+- **Compiling adds no age to a state, and leaves none out.** A move to a spouse's state gets a chance
+  in just the years in which the tables make it possible. The size of that chance is only tested.
+- **A payment is split between the year's start and end as "Instalments" says,** in two fractions that
+  add up to exactly one. Applying them to the right people and shares is only tested.
+- **A member is valued exactly when all of this holds,** unless they're refused as `too_large`. Only tests
+  show that ordinary members never get that refusal.
   - Their state is declared and has their age. They have each amount, and none is negative.
   - A known spouse's age is in the life table, and an assumed spouse has a marriage table. Someone in a
     spouse's state needs neither, but has no second age.
