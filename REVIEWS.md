@@ -36,3 +36,49 @@ None of these breaks a stated rule, but each could hurt a user. The lines are fo
    one-year state that's reached by `next` pays 13,000.00 with 12 instalments, and nothing with one in arrears.
 5. **Should the batch job notice a repeated member?** One who's in the file twice is printed twice, with no
    complaint, so a sum of the output counts them twice.
+
+## 2027-01-08, at 5cc7388
+
+**No bug found.** The code is the same as above, so this looked where that review didn't.
+
+### What was tried
+- A demanding C caller: other rounding modes, float traps and flush to zero; 16 threads with small stacks
+  that share a basis, while some calls stop inside `pensions_TRY`; forks; memory that runs out; input wiped
+  after each call; and results read on another thread once the basis is freed. No figure changed. Memory
+  stayed level over 5,000 compiles, and Valgrind found no leak or race in a smaller run of the threads.
+- 600 drawn plans, each written a second way: lists shuffled, ages shifted, moves and payments split in two,
+  and odd names (empty, with a zero byte, or differing only in case or in how an accent is encoded). All
+  36,000 members got the same figures from both, or were refused by both.
+- Known answers. 3,000 couples matched the closed formulas for a life annuity and a survivor's, with months
+  and instalments. 61,500 amounts, built to put a figure on half a centime or beside it, were all rounded
+  rightly. Up to 300 causes that add up to one were accepted at a last age, and refused 1e-12 either side.
+- Every state, age, month and spouse that the sample's tables have, in 177,480 lines, yearly and monthly.
+  Each value with months fitted its two whole ages'. Only those with months at a last age, their own or
+  their spouse's, were refused.
+- The build from before months, and its batch.c rebuilt on today's library. On 103,530 members of whole
+  ages, both printed the same bytes as today's job, in about the same time.
+- The batch job through a pipe and a link, with its files swapped, with CR alone or UTF-16, with each table
+  row dropped or doubled, and with the members' file replaced during a run (question 6).
+- Size. 1,000 benefits compiled in 0.2 s. Memory grows with the square of the states, even unconnected ones:
+  50 plans of seven states in one basis took 0.8 GB, and 100 took 3 GB and 4 s.
+
+### For the owner to decide
+The five questions above are still open. These don't break a stated rule either, but could hurt a user.
+
+6. **Should the batch job notice that the members' file changed while it ran?** 20,000 lines such as
+   `A00001,retired,70,nobody,36000,0` were overwritten in place, as `cp` does, by lines such as
+   `B00001,retired,80,nobody,12000,0`. It printed some of each, and one member with the old age and the new
+   pension, worth 169,829.79 and not 509,489.36. It exited with 0. Replacing the file by renaming is safe.
+7. **Should a state have to say whose life it is?** A `life` that's left out means the member's, which
+   README.md doesn't say. Without it on "widowed early" in batch.c, the plan is accepted, and Chiara, whose
+   spouse is `nobody`, has a spouse's pension worth 34,471.99.
+8. **Should the very same move or payment, given twice, be refused?** A repeated row or name is, but these add
+   up, as NOTES.md says for moves. In batch.c, doubling the disablement move makes Beat's disability cover
+   37,563.82 and not 19,325.21. Doubling the disability payment makes it 38,650.42.
+9. **Should the batch job point out a pensioner who's worth nothing?** `W,widowed early,50,nobody,30000,0`
+   is written like Erika's line, but that state pays from the salary. She's worth 0.00, has no line at all
+   under `--years`, and the job exits with 0.
+10. **Should README.md warn of two traps in C?** `.interest = 0.02` is cut to zero, with no warning under
+    `-Wall -Wextra`, so example.c prints 175000 centimes and not 173049. `-Wconversion` does warn. And if
+    every `pensions_TRY` uses one heap, a member with a bad `spouse.kind` frees the basis too, and the next
+    good member gets `pensions_HEAP_LOST`. Valuing with NULL or a separate heap is safe.
