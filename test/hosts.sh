@@ -83,8 +83,39 @@ for age in 52+ 52+-1 52+7+1 52.5 52++7 52+007 '52+ 7' '52+7 ' '52 +7' 52+7x + ++
   refuses_beat "$age" 49 "$work/beat:3: bad age"
 done
 refuses_beat 52+07 49+3 "$work/beat:3: bad spouse"
-refuses_beat 64+1 49 'Beat: state "working" has no entry at age 65'
+refuses_beat 65+1 49 'Beat: state "working" has no entry at age 65'
 refuses_beat +7 49 'Beat: state "working" has no entry at age 7'
+
+# Members in their last year before retiring.
+cat >"$work/retiring" <<END
+member,state,age,spouse,pension,salary
+A,working,64+6,assumed,30000,90000
+B,disabled,64+6,assumed,30000,90000
+C,working,64+1,49,41500.50,98000
+D,disabled,64+11,nobody,22000,71000
+END
+batch 0 "" sample/tables.csv "$work/retiring"
+diff - "$work/out" <<END
+member,old age,disability,spouse,total
+A,503480.02,0.00,81990.19,585470.21
+B,500976.14,18000.00,83104.58,602080.72
+C,689503.87,0.00,260906.55,950410.42
+D,372615.61,2366.67,0.00,374982.28
+END
+batch 0 "" sample/tables.csv "$work/retiring" --monthly
+grep -qx 'B,487457.22,17722.70,83104.58,588284.50' "$work/out"
+
+# Those who need an age that's missing are refused.
+cat >"$work/missing" <<END
+member,state,age,spouse,pension,salary
+E,retired,110+1,nobody,30000,0
+F,working,64+6,110,30000,90000
+G,working,65,nobody,30000,90000
+END
+batch 1 "E: state \"retired\" has no entry at age 111
+F: the spouses' life table has no entry at age 111
+G: state \"working\" has no entry at age 65" sample/tables.csv "$work/missing"
+head -n 1 sample/values.csv | diff - "$work/out"
 
 # A whole age may have a sign, spaces or zeros in front. Tables have no months.
 for age in +52 ' +52' 052 52+00; do

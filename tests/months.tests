@@ -6,9 +6,9 @@ import ./plans { any_member_with_months, any_plan }
 import /pensions { Member, compile, explain }
 import /src/assumptions { Assumptions, Benefit }
 import /src/refusal { Refusal }
-import /src/samples { ages, flat, paid_in, retirement, row, small_plan }
+import /src/samples { ages, flat, paid_in, retirement, row }
 import /src/spouses { LifeTable, Marriage, Spouse }
-import /src/states { Move, State }
+import /src/states { Move, State, Transitions }
 import /src/valuation { Francs }
 
 fn pensioner(age: Int, months: Int, spouse: Spouse = :nobody) -> Member {
@@ -60,9 +60,47 @@ test "months outside 0 to 11 are refused" {
   expect verdict(short_retirement(), member) == "the member's months have to be from 0 to 11"
 }
 
-test "a member with months isn't passed to their state's next" {
-  member = Member { ..pensioner(64, 6), state: "working".bytes, amounts: [1000, 4000] }
-  expect verdict(small_plan(), member) == `state "working" has no entry at age 65`
+fn near_retirement(state: Str, age: Int, months: Int) -> Text {
+  var plan = retirement(ages(65, 66), leaving: 0.5, interest: 0, shares: [1])
+  plan.transitions.states.push(State { name: "working", ages: ages(63, 64), next: "retired" })
+  plan.transitions.moves.push(Move { from: "working", to: none, chances: [row(63, 64, 0.1)] })
+  verdict(plan, Member { ..pensioner(age, months), state: state.bytes })
+}
+
+test near_retirement {
+  "working", 64, 0  => "[0.00, 21600.00, 10800.00] worth 32400.00"
+  "working", 64, 1  => "[2000.00, 20800.00, 9900.00] worth 32700.00"
+  "working", 64, 6  => "[12000.00, 16800.00, 5400.00] worth 34200.00"
+  "working", 64, 11 => "[22000.00, 12800.00, 900.00] worth 35700.00"
+  "retired", 65, 0  => "[24000.00, 12000.00] worth 36000.00"
+  "working", 65, 0  => `state "working" has no entry at age 65`
+  "working", 65, 1  => `state "working" has no entry at age 65`
+}
+
+test "at the last age of a spouse's state, the second figure is in its next state too" {
+  plan = Assumptions {
+    interest: 0,
+    transitions: Transitions {
+      states: [
+        State { name: "young", life: :spouse, ages: ages(44, 44), next: "older" },
+        State { name: "older", life: :spouse, ages: ages(45, 45) },
+      ],
+      moves: [
+        Move { from: "young", to: none, chances: [row(44, 44, 0.2)] },
+        Move { from: "older", to: none, chances: [row(45, 45, 1)] },
+      ],
+    },
+    amounts: ["pension"],
+    benefits: [
+      Benefit {
+        name: "spouse",
+        payments: [flat("young", "pension", 0.3), flat("older", "pension", 0.6)],
+      },
+    ],
+  }
+
+  widow = Member { ..pensioner(44, 3), state: "young".bytes }
+  expect verdict(plan, widow) == "[9000.00, 8640.00] worth 17640.00"
 }
 
 test "years are listed as far as the older age's go, if that's further" {
