@@ -159,6 +159,16 @@ export fn Basis.value(self, member: Member) -> Valuation fails Refusal {
     succeeds or fails Refusal { reason: :too_large, .. }
   }
 
+  // Months don't leave out a member with no spouse, unless their state ends with nothing after it.
+  claim every state in @assumptions.transitions.states {
+    if member.is_sound_in(state, @assumptions)
+        and member.spouse == :nobody
+        and 0 <= member.months <= 11
+        and (member.age < state.ages.last or state.next is not none) {
+      succeeds or fails Refusal { reason: :too_large, .. }
+    }
+  }
+
   claim if not 0 <= member.months <= 11 { fails Refusal { reason: :bad_months, .. } }
 
   // `months_lie_between` rests on these two. `returns _` says that the call does return.

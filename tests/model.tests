@@ -184,11 +184,13 @@ fn modeled(plan: Assumptions, member: Member, years: [Chances]) -> List<Figures>
 }
 
 // The member at their whole age and, if they have months, a year older.
-pub fn whole_ages(member: Member) -> List<Member> {
+pub fn whole_ages(plan: Assumptions, member: Member) -> List<Member> {
   younger = Member { ..member, months: 0 }
   if member.months == 0 { return [younger] }
   var older = Member { ..younger, age: member.age + 1 }
   if member.spouse is :aged(age) { older.spouse = :aged(older.age + (age - member.age)) }
+  state = state_named(plan, member.state.utf8_lossy())
+  if not covers(state.ages, older.age) and state.next is some(next) { older.state = next.bytes }
   [younger, older]
 }
 
@@ -212,7 +214,7 @@ fn interpolated(by_age: [List<Figures>], months: Int) -> List<Figures> {
 
 // Returns the figures of a member who has no faults.
 fn exact_figures(plan: Assumptions, member: Member) -> List<Figures> {
-  by_age = whole_ages(member).map(whole => modeled(plan, whole, followed(plan, whole)))
+  by_age = whole_ages(plan, member).map(whole => modeled(plan, whole, followed(plan, whole)))
   interpolated(by_age, member.months)
 }
 
@@ -273,7 +275,7 @@ fn expect_figures(valuation: Valuation, benefits: [Figures]) {
 fn expect_member_as_modeled(basis: Basis, plan: Assumptions, member: Member) {
   var found = member_faults(plan, member), by_age = List<List<Figures>>()
   if found.is_empty() {
-    for whole in whole_ages(member) {
+    for whole in whole_ages(plan, member) {
       faults = member_faults(plan, whole)
       years = if faults.is_empty() { followed(plan, whole) } else { [] }
       found += faults + strays(plan, years)
@@ -346,6 +348,16 @@ test "members with months agree with the model in a plan of any shape" (seed: u3
   var rng = random.new(seed)
   plan = any_short_shape(edit rng)
   members = plan.transitions.states.flat_map(state => any_members(edit rng, plan, state))
+  expect_as_modeled(plan, with_months(edit rng, members))
+}
+
+test "members with months at any state's last age agree with the model" (seed: u32) {
+  var rng = random.new(seed)
+  plan = any_short_shape(edit rng)
+  members = plan.transitions.states.flat_map(
+    state => any_members(edit rng, plan, state)
+      .map(member => Member { ..member, age: state.ages.last })
+  )
   expect_as_modeled(plan, with_months(edit rng, members))
 }
 

@@ -158,7 +158,7 @@ test "the greatest age, or spouse's age, is refused without a year being added t
 fn expect_between_whole_ages(plan: Assumptions, member: Member) {
   basis = compile(plan)
   [younger, older] =
-    whole_ages(member).map(whole => basis.value(whole)) else panic("the member has months")
+    whole_ages(plan, member).map(whole => basis.value(whole)) else panic("the member has months")
   for at, benefit in basis.value(member).benefits {
     (a, b) = (younger.benefits[at].value, older.benefits[at].value)
     expect min(a, b) <= benefit.value <= max(a, b)

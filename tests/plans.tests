@@ -126,7 +126,7 @@ pub fn any_member(edit rng: random.Rng, plan: Assumptions, state: State) -> Memb
 // Someone whose ages are still in `any_plan`'s tables a year on.
 pub fn any_member_with_months(edit rng: random.Rng, plan: Assumptions, state: State) -> Member {
   var member = any_member(edit rng, plan, state)
-  member.age = min(member.age, state.ages.last - 1)
+  if state.next is none { member.age = min(member.age, state.ages.last - 1) }
   if member.spouse is :aged(age) { member.spouse = :aged(min(age, married.last - 1)) }
   Member { ..member, months: rng.between(1, 11) }
 }
