@@ -1,24 +1,20 @@
 # Notes
 
 ## Open questions
-- **Should a member with months at their state's last age be valued in its `next` state?** The sample's
-  working members of 64 and 1 to 11 months need a value for "working" at 65, which the tables lack. They're
-  refused, by rule 2, and so are the disabled of that age. Taking "retired" at 65 for the second figure
-  would value them, but it would change their state as well as their age.
-- **What's a member with months worth at the very end of a table?** One who's 110 and a half, where
-  "retired" ends at 110, is refused too. The second figure isn't taken to be zero.
+None.
 
 ## What must always hold
 1. The chances of leaving a state never add up to more than one at any age, not even in the last
    decimal place. Chances that add up to exactly one aren't refused for that.
 2. A missing age is never filled in, and nobody drops out of a valuation because a table ran out.
    Instalments need no age that a yearly payment doesn't. A member with months needs all that both
-   whole ages do, for their spouse too.
+   of their figures do, for their spouse too.
 3. The rounded values of a member's benefits add up exactly to the reported total, and so do each
    year's payments.
 4. At a whole age, a member's figures are what you'd get by following that member through the tables,
    year by year. With m months, they're (12−m)/12 of those, plus m/12 of those for the same member a
-   year older, whose known spouse is a year older too.
+   year older, whose known spouse is a year older too. At the last age of a state that names a `next`
+   one, that second figure is in the next state.
 5. A spouse is paid only after the member's death, only while alive, and by the spouse's own age.
 6. A bad table or member is refused with a reason. It never crashes the batch job or changes another
    member's value. Malformed names and constants from C are the exception (README.md, "Call it").
@@ -31,7 +27,7 @@
 9. A plan whose payments are all yearly in advance has each year's payment due whole at its start. The
    rule for instalments changes none of its figures or refusals.
 10. The rule for months changes no figure or refusal of a member who has none.
-11. With months, each benefit's value lies between its values at the two whole ages, or equals one of them.
+11. With months, each benefit's value lies between its two figures, or equals one of them.
 
 ## Other rules
 - Payments are listed up to the last year in which one could be due, even if it rounds to zero.

@@ -117,6 +117,10 @@ the same member a year older. So is its payment in each year, and years are list
 of the two lists goes. This applies to widows and widowers too, and with any instalments. A known
 spouse's age stays whole, and they're a year older in the second figure.
 
+At the last age of a state that names a `next` one, the second figure is in that next state, with the
+same amounts. That goes for a spouse's state too. So the sample values a working member of `64+6` halfway
+between "working" at 64 and "retired" at 65.
+
 Take the member above, paid yearly in advance, at 65 with `.months = 1`.
 
 | Age | Weight | First year | Second | Third | Value |
@@ -125,9 +129,9 @@ Take the member above, paid yearly in advance, at 65 with `.months = 1`.
 | 66 | 1/12 | 24,000.00 | 12,000.00 | | 35,764.71 |
 | 65 and 1 month | | 24,000.00 | 12,000.00 | 5,500.00 | 41,051.13 |
 
-**A member with months needs both ages in the tables,** and so does their spouse. At a state's last age
-they're refused as `missing_age`, even if it has a `next` state. So the sample refuses a working member
-of `64+6`, since "working" has no age 65.
+**A member with months needs both ages in the tables,** and so does their spouse. They're refused as
+`missing_age` at the last age of a state with no `next`, or if their known spouse is at the life table's
+last age. So the sample refuses a retired member of `110+1`, since "retired" has no age 111.
 
 ### Rounding
 
@@ -181,8 +185,8 @@ tested.
   - No death that's possible for them, however unlikely, can leave a spouse at an age that the spouse's
     state lacks.
   - Their months are from 0 to 11. If those aren't zero, all of the above holds a year older too, with a
-    known spouse a year older as well.
-- **With months, each benefit's value lies between its values at the two whole ages,** or equals one of
+    known spouse a year older as well. After a state's last age, that's in its `next` state, if it has one.
+- **With months, each benefit's value lies between its values at those two whole ages,** or equals one of
   them, provided that neither age is refused as `too_large`. The code holds each value to that range,
   since a float's last digit could tip it outside. Where it falls in the range is only tested.
 - **The rounded values of the benefits add up exactly to the total,** and so do each year's payments.

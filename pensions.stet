@@ -10,7 +10,7 @@ import ./src/names
 import ./src/precise { Precise }
 import ./src/refusal { Refusal }
 import ./src/spouses { Spouse, SurvivorTable }
-import ./src/states { State }
+import ./src/states { State, Transitions }
 import ./src/tables { Rate }
 import ./src/valuation { Francs, Valuation }
 
@@ -29,19 +29,34 @@ pub data Member {
   months: Int = 0,
 }
 
-// A known spouse keeps their difference in age from the member.
-fn Member.a_year_older(self) -> Member {
+// A member passes to the `next` state after their state's last age, if it names one. A known spouse
+// keeps their difference in age from the member.
+fn Member.a_year_older(self, transitions: Transitions) -> Member {
+  proved require transitions.is_sound()
   proved require @age <= 150 and if @spouse is :aged(age) { age <= 150 }
 
-  claim result.age == @age + 1 and result.state == @state and result.amounts == @amounts
+  claim result.age == @age + 1 and result.amounts == @amounts
+  claim every state in transitions.states {
+    if state.name.bytes == @state {
+      if @age == state.ages.last and state.next is some(next) {
+        result.state == next.bytes
+      } else {
+        result.state == @state
+      }
+    }
+  }
+
   claim if @spouse is :aged(age) {
     result.spouse is :aged(older) and older - result.age == age - @age
   } else {
     result.spouse == @spouse
   }
 
+  ending =
+    transitions.states.first_where(state => state.ages.last == @age and state.name.bytes == @state)
+  state = if ending?.next is some(next) { next.bytes } else { @state[..] }
   spouse = if @spouse is :aged(age) { Spouse.aged(age + 1) } else { @spouse }
-  Member { ..self, age: @age + 1, spouse }
+  Member { ..self, state, age: @age + 1, spouse }
 }
 
 // Compiled assumptions. Nothing changes a basis, so several threads can value members with one.
@@ -138,8 +153,11 @@ export fn Basis.value(self, member: Member) -> Valuation fails Refusal {
   claim if succeeds {
     any state in @assumptions.transitions.states {
       state.name.bytes == member.state
-        and 12 * state.ages.first <= 12 * member.age + member.months <= 12 * state.ages.last
         and state.ages.first <= member.age <= state.ages.last
+        and (12 * state.ages.first <= 12 * member.age + member.months <= 12 * state.ages.last
+          or any next in @assumptions.transitions.states {
+            state.next == next.name and next.ages.first <= member.age + 1 <= next.ages.last
+          })
     }
   }
 
@@ -151,11 +169,11 @@ export fn Basis.value(self, member: Member) -> Valuation fails Refusal {
   claim (succeeds or fails Refusal { reason: :too_large, .. })
     == (0 <= member.months <= 11
       and @covers(member)
-      and (member.months == 0 or @covers(member.a_year_older())))
+      and (member.months == 0 or @covers(member.a_year_older(@assumptions.transitions))))
 
   claim if 0 <= member.months <= 11
       and @surely_covers(member)
-      and (member.months == 0 or @surely_covers(member.a_year_older())) {
+      and (member.months == 0 or @surely_covers(member.a_year_older(@assumptions.transitions))) {
     succeeds or fails Refusal { reason: :too_large, .. }
   }
 
@@ -180,7 +198,7 @@ export fn Basis.value(self, member: Member) -> Valuation fails Refusal {
   claim if succeeds and member.months != 0 {
     first = Member { ..member, months: 0 }
     @expected_at_whole_age(first) returns a
-      and @expected_at_whole_age(first.a_year_older()) returns b
+      and @expected_at_whole_age(first.a_year_older(@assumptions.transitions)) returns b
       and result.lies_between(a, b, @assumptions.interest)
   }
 
@@ -195,16 +213,17 @@ export fn Basis.value(self, member: Member) -> Valuation fails Refusal {
 
   whole = Member { ..member, months: 0 }
   younger = @expected_at_whole_age(whole)
-  older = @expected_at_whole_age(whole.a_year_older())
+  older = @expected_at_whole_age(whole.a_year_older(@assumptions.transitions))
   Valuation.between(younger, older, member.months, interest)
 }
 
 // With months, each benefit's value lies between its values at the two whole ages.
 pub proof fn months_lie_between(basis: Basis, member: Member) {
+  spec whole = Member { ..member, months: 0 }
   claim if member.months != 0
       and basis.value(member) returns valued
-      and basis.value(Member { ..member, months: 0 }) returns younger
-      and basis.value(Member { ..member, months: 0 }.a_year_older()) returns older {
+      and basis.value(whole) returns younger
+      and basis.value(whole.a_year_older(basis.assumptions.transitions)) returns older {
     every at, benefit in valued.benefits {
       (a, b) = (younger.benefits[at].value, older.benefits[at].value)
       a <= benefit.value <= b or b <= benefit.value <= a

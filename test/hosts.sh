@@ -212,7 +212,7 @@ awk 'BEGIN {
   for (i = 0; i < 100000; i++)
     print i ",working," 18 + i % 47 "," (i % 2 ? "assumed" : 18 + i % 53) "," 9000 + i ".35," 50000 + i
 }' >"$work/large"
-awk -F, -v OFS=, 'NR > 1 && $3 < 64 { $3 = $3 "+" NR % 12 } 1' "$work/large" >"$work/large_months"
+awk -F, -v OFS=, 'NR > 1 { $3 = $3 "+" NR % 12 } 1' "$work/large" >"$work/large_months"
 for fund in large large_months; do
   for options in "" --monthly; do
     batch 0 "" sample/tables.csv "$work/$fund" $options
