@@ -176,6 +176,23 @@ $work/zeros:3: has a zero byte
 $work/zeros:4: has a zero byte" sample/tables.csv "$work/zeros"
 diff sample/values.csv "$work/out"
 
+# A last line with no line end is never used, and the members before it are printed.
+cut_short="has no line end, and may be cut short"
+printf %s "$(sed -n '1,2p; 3s/98000$/980/p' sample/members.csv)" >"$work/cut"
+batch 2 "$work/cut:3: $cut_short" sample/tables.csv "$work/cut"
+head -n 2 sample/values.csv | diff - "$work/out"
+for name in tables members; do awk '{ print $0 "\r" }' "sample/$name.csv" >"$work/crlf_$name"; done
+for members in sample/members.csv "$work/crlf_members"; do
+  printf %s "$(cat "$members")" >"$work/cut"
+  batch 2 "$work/cut:6: $cut_short" sample/tables.csv "$work/cut"
+  head -n 5 sample/values.csv | diff - "$work/out"
+done
+printf %s "$(cat sample/tables.csv)" >"$work/cut"
+batch 2 "$work/cut:43: $cut_short" "$work/cut" sample/members.csv
+test ! -s "$work/out"
+batch 0 "" "$work/crlf_tables" "$work/crlf_members"
+diff sample/values.csv "$work/out"
+
 # Runs a job on damaged input. It has to exit with this code, complain, and print no wrong row.
 damaged() {
   expected=$1 status=0
