@@ -178,18 +178,51 @@ diff sample/values.csv "$work/out"
 
 # A last line with no line end is never used, and the members before it are printed.
 cut_short="has no line end, and may be cut short"
+
+# Cuts a file at each place inside a line, and runs a check with that line's number.
+each_cut() {
+  whole=$1 check=$2 number=0 start=0
+  while IFS= read -r line; do
+    number=$((number + 1))
+    for at in $(seq $((start + 1)) $((start + ${#line}))); do
+      head -c "$at" "$whole" >"$work/cut"
+      "$check" "$number"
+    done
+    start=$((start + ${#line} + 1))
+  done <"$whole"
+}
+
+refuses_cut_members() {
+  batch 2 "$work/cut:$1: $cut_short" sample/tables.csv "$work/cut"
+  awk "NR < $1" sample/values.csv | diff - "$work/out"
+}
+
+refuses_cut_tables() {
+  batch 2 "$work/cut:$1: $cut_short" "$work/cut" sample/members.csv
+  test ! -s "$work/out"
+}
+
+for name in tables members; do
+  awk '{ print $0 "\r" }' "sample/$name.csv" >"$work/crlf_$name"
+  each_cut "sample/$name.csv" "refuses_cut_$name"
+  each_cut "$work/crlf_$name" "refuses_cut_$name"
+done
+
+# Even an empty line may have had members after it.
+{ cat "$work/crlf_members" && printf '\r'; } >"$work/cut"
+refuses_cut_members 7
+
+# These cuts leave a line that looks whole.
 printf %s "$(sed -n '1,2p; 3s/98000$/980/p' sample/members.csv)" >"$work/cut"
-batch 2 "$work/cut:3: $cut_short" sample/tables.csv "$work/cut"
-head -n 2 sample/values.csv | diff - "$work/out"
-for name in tables members; do awk '{ print $0 "\r" }' "sample/$name.csv" >"$work/crlf_$name"; done
+refuses_cut_members 3
 for members in sample/members.csv "$work/crlf_members"; do
   printf %s "$(cat "$members")" >"$work/cut"
-  batch 2 "$work/cut:6: $cut_short" sample/tables.csv "$work/cut"
-  head -n 5 sample/values.csv | diff - "$work/out"
+  refuses_cut_members 6
 done
 printf %s "$(cat sample/tables.csv)" >"$work/cut"
-batch 2 "$work/cut:43: $cut_short" "$work/cut" sample/members.csv
-test ! -s "$work/out"
+refuses_cut_tables 43
+
+# Whole files may end their lines in CR LF.
 batch 0 "" "$work/crlf_tables" "$work/crlf_members"
 diff sample/values.csv "$work/out"
 
