@@ -26,6 +26,12 @@ A member's age may be written in years and months, as `52+7` or `52+07`. A spous
 Under those tables, 100,000 working members take about a second on one core, and half as long again
 with `--monthly`. A member with months takes about twice as long as one without.
 
+### Its files
+
+In both files, every line has to end in LF or CR LF. A last line that doesn't is never used: the job names
+the file and line, says that it may be cut short, and exits with 2. **A cut just after a line end can't be
+noticed,** since what's left looks like a whole file.
+
 ## Call it
 
 Start from [hosts/c/example.c](hosts/c/example.c), a whole caller in 40 lines.

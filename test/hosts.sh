@@ -243,9 +243,10 @@ with_zero() { head -c "$at" "$1" && printf '\000' && tail -c "+$((at + 2))" "$1"
 # Each byte of each file in turn is zero, or can't be read.
 build failing_batch
 header=$(head -n 1 sample/members.csv | wc -c)
-for at in $(seq 0 $(($(wc -c <sample/members.csv) - 1))); do
+last=$(($(wc -c <sample/members.csv) - 1))
+for at in $(seq 0 "$last"); do
   with_zero sample/members.csv >"$work/zero"
-  damaged $((at < header ? 2 : 1)) "$work/batch" sample/tables.csv "$work/zero"
+  damaged $((at < header || at == last ? 2 : 1)) "$work/batch" sample/tables.csv "$work/zero"
   head -c "$at" sample/members.csv >"$work/failing"
   damaged 2 "$work/failing_batch" sample/tables.csv "$work/failing"
 done

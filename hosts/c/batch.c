@@ -41,6 +41,10 @@ static bool next_line(Reader *reader) {
   while ((size = getline(&reader->line, &reader->capacity, reader->file)) >= 0) {
     if (ferror(reader->file)) give_up(reader->path);  // This is only part of a line.
     reader->number++;
+    if (reader->line[size - 1] != '\n') {
+      complain(reader, "has no line end, and may be cut short");
+      exit(2);
+    }
     while (size > 0 && memchr("\r\n", reader->line[size - 1], 2)) reader->line[--size] = 0;
     reader->size = size;
     if (size > 0) return true;
