@@ -257,6 +257,46 @@ for at in $(seq 0 $(($(wc -c <sample/tables.csv) - 1))); do
   damaged 2 "$work/failing_batch" "$work/failing" sample/members.csv
 done
 
+# Prints a fund of 20,000 pensioners with this initial, age and pension.
+pensioners() {
+  head -n 1 sample/members.csv
+  seq -f "$1%05g,retired,$2,nobody,$3,0" 0 19999
+}
+
+# Copies a file and backdates the copy, so that even a coarse clock gives the next write a new time.
+old_copy() { cp "$1" "$2" && touch -d 2020-01-01T00:00:00 "$2"; }
+
+# Runs a command while the job waits for its output to be read, and prints how the job ended.
+during_run() {
+  old_copy "$work/old" "$work/live"
+  {
+    status=0
+    "$work/batch" sample/tables.csv "$work/live" || status=$?
+    echo "exit $status" >&2
+  } 2>"$work/errors" | { read -r _ && "$@" && cat >"$work/out"; }
+  cat "$work/errors"
+}
+
+overwrite() { cat "$1" 1<>"$2"; }
+
+# A file that's overwritten during a run is refused. One that's replaced by renaming isn't.
+changed="changed while it was being read"
+pensioners A 70 36000 >"$work/old"
+pensioners B 80 12000 >"$work/new"
+seq -f A%05g,509489.36,0.00,0.00,509489.36 0 19999 >"$work/old_values"
+during_run overwrite "$work/new" "$work/live" >"$work/ending"
+printf '%s\n' "$work/live: $changed" "exit 2" | diff - "$work/ending"
+test "$(during_run mv "$work/new" "$work/live")" = "exit 0"
+diff "$work/old_values" "$work/out"
+
+# Nor is a pipe, though a named one gets a new time with each write.
+cat "$work/old" | batch 0 "" sample/tables.csv /dev/stdin
+tail -n +2 "$work/out" | diff "$work/old_values" -
+mkfifo "$work/pipe"
+cat "$work/old" >"$work/pipe" &
+batch 0 "" sample/tables.csv "$work/pipe"
+tail -n +2 "$work/out" | diff "$work/old_values" -
+
 # A large fund, without months and with them, in which every printed row adds up.
 awk 'BEGIN {
   print "member,state,age,spouse,pension,salary"
