@@ -297,6 +297,45 @@ cat "$work/old" >"$work/pipe" &
 batch 0 "" sample/tables.csv "$work/pipe"
 tail -n +2 "$work/out" | diff "$work/old_values" -
 
+# Runs a command on each file, as $FILE, at each point from its opening to its end. The job has to
+# exit with this code. With 2 it has to say that the file changed, and with 0 print the old values.
+each_change() {
+  point=0
+  for name in tables members; do
+    for _ in $(seq 0 "$(wc -l <"sample/$name.csv")"); do
+      old_copy sample/tables.csv "$work/tables"
+      old_copy sample/members.csv "$work/members"
+      status=0
+      FILE=$work/$name CHANGE=$2 CHANGE_AFTER=$point \
+        "$work/changing_batch" "$work/tables" "$work/members" >"$work/out" 2>"$work/errors" || status=$?
+      case $1,$status in
+        0,0) test ! -s "$work/errors" && diff sample/values.csv "$work/out" ;;
+        2,2) grep -qxF "$work/$name: $changed" "$work/errors" ;;
+        *) false ;;
+      esac || {
+        echo "after $2 on the $name at point $point, batch exited with $status: $(cat "$work/errors")" >&2
+        exit 1
+      }
+      point=$((point + 1))
+    done
+  done
+}
+
+# The time alone changes, or the size alone, or both, perhaps leaving a bad line or part of one.
+build changing_batch
+each_change 2 'touch "$FILE"'
+each_change 2 'touch -d 2019-01-01T00:00:00 "$FILE"'
+each_change 2 'touch -d 2020-01-01T00:00:00.001 "$FILE"'
+each_change 2 'echo >>"$FILE" && touch -d 2020-01-01T00:00:00 "$FILE"'
+each_change 2 ': >"$FILE" && touch -d 2020-01-01T00:00:00 "$FILE"'
+each_change 2 'echo bad >>"$FILE"'
+each_change 2 'printf part >>"$FILE"'
+
+# These write nothing to the file that the job has open.
+each_change 0 'echo other >"$FILE.new" && mv "$FILE.new" "$FILE"'
+each_change 0 'rm "$FILE"'
+each_change 0 'chmod 600 "$FILE" && touch -a "$FILE"'
+
 # A large fund, without months and with them, in which every printed row adds up.
 awk 'BEGIN {
   print "member,state,age,spouse,pension,salary"
