@@ -29,6 +29,8 @@ None.
 10. The rule for months changes no figure or refusal of a member who has none.
 11. With months, each benefit's value lies between its two figures, or equals one of them.
 12. Wherever a file is cut inside a line, the batch job prints no figure from that line and exits with 2.
+13. If a file's size or time of last writing is different at its end than at its opening, the batch job
+    says that it changed and exits with 2. That leaves out pipes.
 
 ## Other rules
 - Payments are listed up to the last year in which one could be due, even if it rounds to zero.
@@ -53,7 +55,8 @@ None.
   From ten billion francs on, figures are good to about 15 digits.
 - The sample batch job reads plain comma-separated lines, with no quoting. It names each refused member,
   values the rest and exits with 1. It exits with 2 if it can't run at all, or a read or a write fails.
-  If the members' last line has no line end, the members before it are still printed.
+  If the members' last line has no line end, the members before it are still printed. If the job
+  stops at such a line, or at a bad row of the tables, and that file has changed, it reports both.
   A line with a zero byte in it is refused, and so is an option that's unknown or given twice.
   A member's age may be written `52+7` or `52+07`. Anything else after the years is a "bad age", and a
   leading sign is still part of the years, so `+7` is seven years.

@@ -32,6 +32,15 @@ In both files, every line has to end in LF or CR LF. A last line that doesn't is
 the file and line, says that it may be cut short, and exits with 2. **A cut just after a line end can't be
 noticed,** since what's left looks like a whole file.
 
+If either file's size or time of last writing changes between the job's opening it and reaching its end,
+the job names the file, says that it changed, and exits with 2. **A change that leaves both the size and the
+time as they were can't be noticed.** That can happen if the writer sets the time back, or if the file system
+records times too coarsely or too late. A pipe isn't checked for changes, and a file that was already half
+written when it was opened is only noticed if the writing goes on. To replace a file safely, write a new
+one and rename it over the old. A job that has the old one open reads it to its end.
+
+**Use no output after an exit with 2.** It may lack members, or have figures from a mix of two files.
+
 ## Call it
 
 Start from [hosts/c/example.c](hosts/c/example.c), a whole caller in 40 lines.

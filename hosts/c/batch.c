@@ -4,19 +4,32 @@
 //
 // A member's age is in whole years, as in 52, or in years and months, as in 52+7.
 // --years lists each year's payments, and --monthly pays all pensions monthly in advance.
-// It exits with 1 if a member was refused, after valuing the rest, and with 2 if it couldn't run.
+// It exits with 1 if a member was refused, after valuing the rest, and with 2 if it couldn't run or
+// finish. No output should be used after an exit with 2.
 #include <errno.h>
 #include <inttypes.h>
 #include <stdio.h>
 #include <stdlib.h>
 #include <string.h>
+#include <sys/stat.h>
 
 #include "literals.h"
+
+#ifdef __APPLE__
+#define st_mtim st_mtimespec
+#endif
 
 enum { DEATH, DISABLED_DEATH, DISABLEMENT, SPOUSE_DEATH, TABLE_COUNT };
 static const char *const table_names[TABLE_COUNT] = {"death", "disabled death", "disablement", "spouse death"};
 
-typedef struct { const char *path; FILE *file; char *line; size_t size, capacity; long number; } Reader;
+typedef struct {
+  const char *path;
+  FILE *file;
+  struct stat when_opened;
+  char *line;
+  size_t size, capacity;
+  long number;
+} Reader;
 
 static _Noreturn void give_up(const char *what) {
   perror(what);
@@ -35,6 +48,25 @@ static void report_and_drop(const char *who, pensions_Refusal *refusal) {
   pensions_drop_Refusal(refusal);
 }
 
+// This asks about the open file and not its path, so one that's renamed over it makes no difference.
+static void check_unchanged(const Reader *reader) {
+  const struct stat *then = &reader->when_opened;
+  if (!S_ISREG(then->st_mode)) return;  // A pipe is meant to be written as it's read.
+  struct stat now;
+  if (fstat(fileno(reader->file), &now) != 0) give_up(reader->path);
+  if (now.st_size != then->st_size || now.st_mtim.tv_sec != then->st_mtim.tv_sec ||
+      now.st_mtim.tv_nsec != then->st_mtim.tv_nsec) {
+    fprintf(stderr, "%s: changed while it was being read\n", reader->path);
+    exit(2);
+  }
+}
+
+// Ends the job after a complaint about a line, and says so if a change to the file may explain it.
+static _Noreturn void stop_reading(const Reader *reader) {
+  check_unchanged(reader);
+  exit(2);
+}
+
 // Moves to the next line that isn't empty. At the end, it closes the reader and returns false.
 static bool next_line(Reader *reader) {
   ssize_t size;
@@ -43,13 +75,14 @@ static bool next_line(Reader *reader) {
     reader->number++;
     if (reader->line[size - 1] != '\n') {
       complain(reader, "has no line end, and may be cut short");
-      exit(2);
+      stop_reading(reader);
     }
     while (size > 0 && memchr("\r\n", reader->line[size - 1], 2)) reader->line[--size] = 0;
     reader->size = size;
     if (size > 0) return true;
   }
   if (!feof(reader->file)) give_up(reader->path);
+  check_unchanged(reader);
   fclose(reader->file);
   free(reader->line);
   return false;
@@ -60,7 +93,7 @@ static bool has_zero_byte(const Reader *reader) { return strlen(reader->line) !=
 
 static Reader open_reader(const char *path, const char *header) {
   Reader reader = {.path = path, .file = fopen(path, "r")};
-  if (!reader.file) give_up(path);
+  if (!reader.file || fstat(fileno(reader.file), &reader.when_opened) != 0) give_up(path);
   if (!next_line(&reader) || has_zero_byte(&reader) || strcmp(reader.line, header) != 0) {
     fprintf(stderr, "%s: the first line has to be %s\n", path, header);
     exit(2);
@@ -169,7 +202,7 @@ static pensions_Basis load_basis(const char *path, int64_t instalments) {
   pensions_RowList tables[TABLE_COUNT] = {0};
   Reader reader = open_reader(path, "table,first age,last age,chance");
   while (next_line(&reader)) {
-    if (!add_row(&reader, tables)) exit(2);
+    if (!add_row(&reader, tables)) stop_reading(&reader);
   }
 
   pensions_BasisOrRefusal basis = compile_plan(tables, instalments);
