@@ -63,6 +63,10 @@ inside `pensions_TRY`.
 - A **state** has a name and a range of whole ages, within 0 to 150. It's either a member's or a
   spouse's, and its tables go by that person's age. At its last age everyone has to leave, or else it
   names a `next` state for the rest, as "working" names "retired".
+- **A state is the member's unless it's marked as a spouse's,** with `.life = pensions_Life_spouse`. If the
+  mark is forgotten, the assumptions may still be accepted. A move into that state is then not a death, and
+  the member is paid there by their own age, even if their spouse is `nobody`. Without the mark on "widowed
+  early", the sample gives Chiara, who has no spouse, a spouse's pension worth 34,471.99.
 - A **move** gives the yearly chance of going from one state to another, or out of the fund. Whoever
   makes no move stays. A move during one year decides the state at its end, and at the next one's start.
 - A **benefit** is a list of payments. Each is due in one state, as a yearly share of one of the

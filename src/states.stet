@@ -9,6 +9,8 @@ pub type Life = member | spouse
 
 pub data State {
   name: Text,
+  // Left out, it's the member's. A spouse's state has to be marked, or it pays the member, whether
+  // or not they have a spouse.
   life: Life = :member,
   // The ages at which someone can start a year in this state.
   ages: Ages,

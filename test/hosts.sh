@@ -49,6 +49,11 @@ done
 batch 2 "$usage" --monthly sample/tables.csv sample/members.csv
 batch 2 "$usage" sample/tables.csv
 
+# README.md warns of this: a spouse's state that isn't marked is the member's.
+sed '/"widowed early"/s/ .life = pensions_Life_spouse,//' hosts/c/batch.c >"$work/unmarked.c"
+cc -iquote dist/c -iquote hosts/c "$work/unmarked.c" dist/c/libpensions.a -pthread -o "$work/unmarked"
+test "$("$work/unmarked" sample/tables.csv sample/members.csv | grep Chiara | cut -d, -f4)" = 34471.99
+
 # Ages in years and months.
 cat >"$work/months" <<END
 member,state,age,spouse,pension,salary
