@@ -139,6 +139,16 @@ batch 2 "$work/table:2: bad age" "$work/table" sample/members.csv
 batch 0 "" sample/tables.csv "$work/half" --years
 grep -qx 'Half,1,13778.33,0.00,0.00,13778.33' "$work/out"
 
+# A member who has no years gets one line of zeros.
+{
+  head -n 1 sample/members.csv
+  echo 'W,widowed early,50,nobody,30000,0'
+} >"$work/unpaid"
+batch 0 "" sample/tables.csv "$work/unpaid" --years
+printf '%s\n' "member,year,old age,disability,spouse,total" W,0,0.00,0.00,0.00,0.00 | diff - "$work/out"
+batch 0 "" sample/tables.csv "$work/unpaid"
+printf '%s\n' "member,old age,disability,spouse,total" W,0.00,0.00,0.00,0.00 | diff - "$work/out"
+
 # Nobody is valued under tables with a gap, or with chances over one.
 sed 's/^death,70,/death,71,/' sample/tables.csv >"$work/gap"
 batch 2 "$work/gap: the move from \"retired\" to \"widowed\" has no entry at age 70" \
