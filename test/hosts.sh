@@ -139,6 +139,24 @@ batch 2 "$work/table:2: bad age" "$work/table" sample/members.csv
 batch 0 "" sample/tables.csv "$work/half" --years
 grep -qx 'Half,1,13778.33,0.00,0.00,13778.33' "$work/out"
 
+# The yearly list has every valued member, in order, with their years counted from 0.
+{
+  head -n 1 sample/members.csv
+  for state in working disabled retired "widowed early" widowed; do
+    for age in 60 60+6 64 64+11; do
+      for spouse in nobody assumed; do
+        for amounts in 0,0 30000,0 0,90000 0.01,0.01; do echo "$state,$age,$spouse,$amounts"; done
+      done
+    done
+  done | awk '{ print NR "," $0 }'
+} >"$work/kinds"
+cut -d, -f1 "$work/kinds" >"$work/names"
+for options in --years "--years --monthly"; do
+  batch 0 "" sample/tables.csv "$work/kinds" $options
+  cut -d, -f1 "$work/out" | uniq | diff "$work/names" -
+  awk -F, 'NR > 1 && (NF != 6 || $2 != years[$1]++) { print; exit 1 }' "$work/out"
+done
+
 # A member who has no years gets one line of zeros.
 {
   head -n 1 sample/members.csv
