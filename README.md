@@ -28,6 +28,19 @@ with `--monthly`. A member with months takes about twice as long as one without.
 
 ### Its files
 
+Each member has a `pension` and a `salary`, and the sample's states pay from them like this:
+
+| State | Whose | Pays each year |
+|-|-|-|
+| working | The member's | Nothing |
+| disabled | The member's | 40% of the salary |
+| retired | The member's | 100% of the pension |
+| widowed early | A spouse's, after a death while working or disabled | 24% of the salary |
+| widowed | A spouse's, after a death in retirement | 60% of the pension |
+
+So someone who's "widowed early" with a pension and no salary is worth 0.00, and the library lists no years
+for them. Under `--years`, the job gives such a member one line of zeros, for year 0.
+
 In both files, every line has to end in LF or CR LF. A last line that doesn't is never used: the job names
 the file and line, says that it may be cut short, and exits with 2. **A cut just after a line end can't be
 noticed,** since what's left looks like a whole file.

@@ -226,6 +226,13 @@ static void print_values(const char *id, const pensions_Valuation *valuation) {
 }
 
 static void print_years(const char *id, const pensions_Valuation *valuation) {
+  // A member who has no years still gets a line, so that the list can be matched to the membership.
+  if (valuation->payments.size == 0) {
+    printf("%s,0", id);
+    for (size_t i = 0; i < valuation->benefits.size; i++) print_francs(0);
+    print_francs(0);
+    putchar('\n');
+  }
   for (size_t year = 0; year < valuation->payments.size; year++) {
     printf("%s,%zu", id, year);
     for (size_t i = 0; i < valuation->benefits.size; i++) print_francs(valuation->benefits.data[i].payments.data[year]);
