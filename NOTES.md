@@ -43,11 +43,13 @@ None.
 - A table may have ages beyond its state's. Repeats, negative rates and chances of leaving over one are
   refused there too.
 - A marriage table that no move uses needs no particular age, but is checked like any other.
-- Two moves between the same states are two causes, and their chances add up.
+- Two moves between the same states are two causes, and their chances add up. The very same move or
+  payment, given twice, counts twice.
 - A move can't lead back to its own state, or from a spouse's state to a member's. A `next` state has to
   be the same person's.
 - Names are compared exactly. Amounts and shares can't be negative, and interest is more than -100%.
-- A known spouse dies independently of the member, and is neither divorced nor replaced.
+- A known spouse dies independently of the member, and is neither divorced nor replaced. In C, a spouse's
+  `aged` is ignored unless their `kind` is `aged` too.
 - If a spouse could be widowed at an age that their state lacks, that member is refused, and not the
   assumptions.
 - Someone who's already widowed is refused if they're given a spouse's age too.
@@ -58,5 +60,6 @@ None.
   If the members' last line has no line end, the members before it are still printed. If the job
   stops at such a line, or at a bad row of the tables, and that file has changed, it reports both.
   A line with a zero byte in it is refused, and so is an option that's unknown or given twice.
+  A member who's in the file twice is printed twice.
   A member's age may be written `52+7` or `52+07`. Anything else after the years is a "bad age", and a
   leading sign is still part of the years, so `+7` is seven years.

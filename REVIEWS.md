@@ -1,5 +1,8 @@
 # Reviews
 
+The owner has settled all ten questions below. Questions 1, 2, 6 and 9 changed the program, and 7 changed
+README.md. For 3, 4, 5, 8 and 10, the program stays as it was.
+
 ## 2027-01-08, at b68e3d3
 
 **No bug found.**
