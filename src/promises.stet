@@ -1,0 +1,66 @@
+// What `Basis.value` promises. Nothing here runs, and it's kept apart from the code that it checks.
+
+part of pensions
+
+// Whether a member is in this state at one of its ages, with a usable spouse and amounts.
+spec fn Member.is_sound_in(self, state: State, assumptions: Assumptions) -> Bool {
+  state.name.bytes == @state
+    and state.ages.first <= @age <= state.ages.last
+    and (if state.life == :member {
+      assumptions.spouses.covers(@spouse)
+    } else {
+      @spouse is not :aged(_)
+    })
+    and @amounts.size == assumptions.amounts.size
+    and every amount in @amounts { amount >= 0 }
+}
+
+// Whether a death during this year can leave a spouse at an age that their state lacks.
+spec fn Basis.strands_spouse(self, member: Member, into: State, year: Int) -> Bool {
+  any age: Int {
+    @assumptions.spouses.can_leave(member.spouse, member.age, year, age)
+      and not into.ages.first <= age <= into.ages.last
+  }
+}
+
+// Whether no spouse is stranded by any death that's possible for a member who's in this state.
+spec fn Basis.strands_nobody(self, member: Member, state: State) -> Bool {
+  every into in @assumptions.transitions.states {
+    every year: Int {
+      not (@assumptions.transitions.can_die(state, member.age, into, year)
+        and @strands_spouse(member, into, year))
+    }
+  }
+}
+
+// Whether the assumptions have all that this member needs at their whole age.
+spec fn Basis.covers(self, member: Member) -> Bool {
+  any state in @assumptions.transitions.states {
+    member.is_sound_in(state, @assumptions) and @strands_nobody(member, state)
+  }
+}
+
+// This says when that's sure to be so, without asking which deaths are possible for this member.
+spec fn Basis.surely_covers(self, member: Member) -> Bool {
+  transitions = @assumptions.transitions
+  (any state in transitions.states { member.is_sound_in(state, @assumptions) })
+    and every into in transitions.states {
+      every year in 0..=150 {
+        not (transitions.has_death(into, member.age + year) and @strands_spouse(member, into, year))
+      }
+    }
+}
+
+// With months, each benefit's value lies between its values at the two whole ages.
+pub proof fn months_lie_between(basis: Basis, member: Member) {
+  spec whole = Member { ..member, months: 0 }
+  claim if member.months != 0
+      and basis.value(member) returns valued
+      and basis.value(whole) returns younger
+      and basis.value(whole.a_year_older(basis.assumptions.transitions)) returns older {
+    every at, benefit in valued.benefits {
+      (a, b) = (younger.benefits[at].value, older.benefits[at].value)
+      a <= benefit.value <= b or b <= benefit.value <= a
+    }
+  }
+}
