@@ -72,61 +72,23 @@ export fn compile(assumptions: Assumptions) -> Basis fails Refusal {
 
 // Returns a member's expected payments by year and their value today, split by benefit.
 export fn Basis.value(self, member: Member) -> Valuation fails Refusal {
-  claim if succeeds {
-    result.adds_up() and result.benefits.size == @assumptions.benefits.size
-  }
-
-  claim if succeeds {
-    any state in @assumptions.transitions.states {
-      state.name.bytes == member.state
-        and state.ages.first <= member.age <= state.ages.last
-        and (12 * state.ages.first <= 12 * member.age + member.months <= 12 * state.ages.last
-          or any next in @assumptions.transitions.states {
-            state.next == next.name and next.ages.first <= member.age + 1 <= next.ages.last
-          })
-    }
-  }
-
-  claim if succeeds {
-    every benefit in result.benefits { benefit.is_never_negative() }
-  }
-
-  // Apart from figures that are too large, these are just the members who are valued.
+  // This is the rule for who's valued, apart from figures that are too large.
   claim (succeeds or fails Refusal { reason: :too_large, .. })
     == (0 <= member.months <= 11
       and @covers(member)
       and (member.months == 0 or @covers(member.a_year_older(@assumptions.transitions))))
 
-  claim if 0 <= member.months <= 11
-      and @surely_covers(member)
-      and (member.months == 0 or @surely_covers(member.a_year_older(@assumptions.transitions))) {
-    succeeds or fails Refusal { reason: :too_large, .. }
-  }
-
-  // Months don't leave out a member with no spouse, unless their state ends with nothing after it.
-  claim every state in @assumptions.transitions.states {
-    if member.is_sound_in(state, @assumptions)
-        and member.spouse == :nobody
-        and 0 <= member.months <= 11
-        and (member.age < state.ages.last or state.next is not none) {
-      succeeds or fails Refusal { reason: :too_large, .. }
-    }
-  }
-
   claim if not 0 <= member.months <= 11 { fails Refusal { reason: :bad_months, .. } }
 
-  // `months_lie_between` rests on these two. `returns _` says that the call does return.
-  claim if succeeds and member.months == 0 {
-    @expected_at_whole_age(member) returns _
-      and result.has_values_of(@expected_at_whole_age(member), @assumptions.interest)
+  // Each benefit has figures, none of which is negative, and they add up to the totals.
+  claim if succeeds {
+    result.benefits.size == @assumptions.benefits.size
+      and (every benefit in result.benefits { benefit.is_never_negative() })
+      and result.adds_up()
   }
 
-  claim if succeeds and member.months != 0 {
-    first = Member { ..member, months: 0 }
-    @expected_at_whole_age(first) returns a
-      and @expected_at_whole_age(first.a_year_older(@assumptions.transitions)) returns b
-      and result.lies_between(a, b, @assumptions.interest)
-  }
+  // `months_lie_between` rests on this.
+  claim if succeeds { @agrees_with_whole_ages(member, result) }
 
   if not 0 <= member.months <= 11 {
     fail Refusal { reason: :bad_months, subject: "the member's months" }

@@ -7,9 +7,12 @@ fn Basis.expected_at_whole_age(self, member: Member) -> List<CashFlow> fails Ref
   proved require member.months == 0
 
   claim succeeds == @covers(member)
-  claim if @surely_covers(member) { succeeds }
   claim never fails Refusal { reason: :too_large, .. }
   claim if succeeds { result.size == @assumptions.benefits.size }
+
+  // Nobody is refused for a death that no table gives, even if `covers` were wrong about which
+  // deaths a member can reach.
+  claim if @surely_covers(member) { succeeds }
 
   name = member.state.utf8() else fail names.unknown("state", member.state.utf8_lossy())
   position = @assumptions.transitions.position(name)

@@ -51,6 +51,52 @@ spec fn Basis.surely_covers(self, member: Member) -> Bool {
     }
 }
 
+// Whether the values are those of the member's unrounded payments or, with months, lie between
+// those of the payments at the two whole ages. `returns` says that a call does return.
+spec fn Basis.agrees_with_whole_ages(self, member: Member, valuation: Valuation) -> Bool {
+  if member.months == 0 {
+    @expected_at_whole_age(member) returns expected
+      and valuation.has_values_of(expected, @assumptions.interest)
+  } else {
+    whole = Member { ..member, months: 0 }
+    @expected_at_whole_age(whole) returns younger
+      and @expected_at_whole_age(whole.a_year_older(@assumptions.transitions)) returns older
+      and valuation.lies_between(younger, older, @assumptions.interest)
+  }
+}
+
+// The rule for who's valued isn't too loose: whoever is valued has their age in their state, and
+// with months has the following age too. This uses neither `covers` nor `a_year_older`, so a slip
+// in those can't hide an age that's filled in.
+pub proof fn no_age_is_filled_in(basis: Basis, member: Member) {
+  spec states = basis.assumptions.transitions.states
+  claim if basis.value(member) returns _ {
+    any state in states {
+      state.name.bytes == member.state
+        and state.ages.first <= member.age <= state.ages.last
+        and if member.months != 0 and member.age == state.ages.last {
+          any next in states {
+            state.next == next.name and next.ages.first <= member.age + 1 <= next.ages.last
+          }
+        }
+    }
+  }
+}
+
+// Nor is it too strict: months don't leave out a member with no spouse, unless their state ends
+// with nothing after it. The rule alone would still hold if `a_year_older` led to an age that's
+// missing, and everyone who's about to retire were refused.
+pub proof fn months_leave_nobody_out(basis: Basis, member: Member) {
+  claim every state in basis.assumptions.transitions.states {
+    if member.is_sound_in(state, basis.assumptions)
+        and member.spouse == :nobody
+        and 0 <= member.months <= 11
+        and (member.age < state.ages.last or state.next is not none) {
+      basis.value(member) returns _ or basis.value(member) fails Refusal { reason: :too_large, .. }
+    }
+  }
+}
+
 // With months, each benefit's value lies between its values at the two whole ages.
 pub proof fn months_lie_between(basis: Basis, member: Member) {
   spec whole = Member { ..member, months: 0 }
