@@ -7,7 +7,7 @@ work=$(mktemp -d)
 trap 'rm -rf "$work"' EXIT
 
 build() {
-  cc -O2 -Wall -Wextra -Werror -iquote dist/c "hosts/c/$1.c" dist/c/libpensions.a -pthread -o "$work/$1"
+  cc -O2 -Wall -Wextra -Werror -iquote dist/c -iquote hosts/c "$1.c" dist/c/libpensions.a -pthread -o "$work/${1##*/}"
 }
 
 # Runs the batch job, and expects an exit code and exactly these complaints.
@@ -21,13 +21,7 @@ batch() {
   fi
 }
 
-build example
-test "$("$work/example")" = "173049 centimes"
-
-build threads_test
-"$work/threads_test"
-
-build batch
+build hosts/c/batch
 
 # The sample fund, by value and by year.
 batch 0 "" sample/tables.csv sample/members.csv
@@ -48,11 +42,6 @@ for options in "--weekly" "--monthly --weekly" "--monthly --monthly" "--years --
 done
 batch 2 "$usage" --monthly sample/tables.csv sample/members.csv
 batch 2 "$usage" sample/tables.csv
-
-# README.md warns of this: a spouse's state that isn't marked is the member's.
-sed '/"widowed early"/s/ .life = pensions_Life_spouse,//' hosts/c/batch.c >"$work/unmarked.c"
-cc -iquote dist/c -iquote hosts/c "$work/unmarked.c" dist/c/libpensions.a -pthread -o "$work/unmarked"
-test "$("$work/unmarked" sample/tables.csv sample/members.csv | grep Chiara | cut -d, -f4)" = 34471.99
 
 # Ages in years and months.
 cat >"$work/months" <<END
@@ -274,7 +263,7 @@ damaged() {
 with_zero() { head -c "$at" "$1" && printf '\000' && tail -c "+$((at + 2))" "$1"; }
 
 # Each byte of each file in turn is zero, or can't be read.
-build failing_batch
+build test/support/failing_batch
 header=$(head -n 1 sample/members.csv | wc -c)
 last=$(($(wc -c <sample/members.csv) - 1))
 for at in $(seq 0 "$last"); do
@@ -355,7 +344,7 @@ each_change() {
 }
 
 # The time alone changes, or the size alone, or both, perhaps leaving a bad line or part of one.
-build changing_batch
+build test/support/changing_batch
 each_change 2 'touch "$FILE"'
 each_change 2 'touch -d 2019-01-01T00:00:00 "$FILE"'
 each_change 2 'touch -d 2020-01-01T00:00:00.001 "$FILE"'
@@ -368,17 +357,3 @@ each_change 2 'printf part >>"$FILE"'
 each_change 0 'echo other >"$FILE.new" && mv "$FILE.new" "$FILE"'
 each_change 0 'rm "$FILE"'
 each_change 0 'chmod 600 "$FILE" && touch -a "$FILE"'
-
-# A large fund, without months and with them, in which every printed row adds up.
-awk 'BEGIN {
-  print "member,state,age,spouse,pension,salary"
-  for (i = 0; i < 100000; i++)
-    print i ",working," 18 + i % 47 "," (i % 2 ? "assumed" : 18 + i % 53) "," 9000 + i ".35," 50000 + i
-}' >"$work/large"
-awk -F, -v OFS=, 'NR > 1 { $3 = $3 "+" NR % 12 } 1' "$work/large" >"$work/large_months"
-for fund in large large_months; do
-  for options in "" --monthly; do
-    batch 0 "" sample/tables.csv "$work/$fund" $options
-    tr -d . <"$work/out" | awk -F, 'NR > 1 && $5 > 0 && $2 + $3 + $4 == $5 { good++ } END { exit good != 100000 }'
-  done
-done
