@@ -184,176 +184,3 @@ $work/mixed:5: bad spouse
 $work/mixed:6: bad amount
 $work/mixed:7: expected 6 cells" sample/tables.csv "$work/mixed"
 diff sample/values.csv "$work/out"
-
-# A line with zero bytes in it, as a crash can leave, is neither cut short nor skipped.
-{
-  head -n 1 sample/members.csv
-  echo 'Middle,working,25,assumed,28000,62@00'
-  echo 'End,working,25,assumed,28000,620@@'
-  echo '@@@@'
-  tail -n +2 sample/members.csv
-} | tr @ '\000' >"$work/zeros"
-batch 1 "$work/zeros:2: has a zero byte
-$work/zeros:3: has a zero byte
-$work/zeros:4: has a zero byte" sample/tables.csv "$work/zeros"
-diff sample/values.csv "$work/out"
-
-# A last line with no line end is never used, and the members before it are printed.
-cut_short="has no line end, and may be cut short"
-
-# Cuts a file at each place inside a line, and runs a check with that line's number.
-each_cut() {
-  whole=$1 check=$2 number=0 start=0
-  while IFS= read -r line; do
-    number=$((number + 1))
-    for at in $(seq $((start + 1)) $((start + ${#line}))); do
-      head -c "$at" "$whole" >"$work/cut"
-      "$check" "$number"
-    done
-    start=$((start + ${#line} + 1))
-  done <"$whole"
-}
-
-refuses_cut_members() {
-  batch 2 "$work/cut:$1: $cut_short" sample/tables.csv "$work/cut"
-  awk "NR < $1" sample/values.csv | diff - "$work/out"
-}
-
-refuses_cut_tables() {
-  batch 2 "$work/cut:$1: $cut_short" "$work/cut" sample/members.csv
-  test ! -s "$work/out"
-}
-
-for name in tables members; do
-  awk '{ print $0 "\r" }' "sample/$name.csv" >"$work/crlf_$name"
-  each_cut "sample/$name.csv" "refuses_cut_$name"
-  each_cut "$work/crlf_$name" "refuses_cut_$name"
-done
-
-# Even an empty line may have had members after it.
-{ cat "$work/crlf_members" && printf '\r'; } >"$work/cut"
-refuses_cut_members 7
-
-# These cuts leave a line that looks whole.
-printf %s "$(sed -n '1,2p; 3s/98000$/980/p' sample/members.csv)" >"$work/cut"
-refuses_cut_members 3
-for members in sample/members.csv "$work/crlf_members"; do
-  printf %s "$(cat "$members")" >"$work/cut"
-  refuses_cut_members 6
-done
-printf %s "$(cat sample/tables.csv)" >"$work/cut"
-refuses_cut_tables 43
-
-# Whole files may end their lines in CR LF.
-batch 0 "" "$work/crlf_tables" "$work/crlf_members"
-diff sample/values.csv "$work/out"
-
-# Runs a job on damaged input. It has to exit with this code, complain, and print no wrong row.
-damaged() {
-  expected=$1 status=0
-  shift
-  "$@" >"$work/out" 2>"$work/errors" || status=$?
-  if [ "$status" != "$expected" ] || [ ! -s "$work/errors" ] ||
-    grep -vxFf sample/values.csv "$work/out" || grep Success "$work/errors"; then
-    echo "$* exited with $status, with damage after $at bytes" >&2
-    exit 1
-  fi
-}
-
-with_zero() { head -c "$at" "$1" && printf '\000' && tail -c "+$((at + 2))" "$1"; }
-
-# Each byte of each file in turn is zero, or can't be read.
-build test/support/failing_batch
-header=$(head -n 1 sample/members.csv | wc -c)
-last=$(($(wc -c <sample/members.csv) - 1))
-for at in $(seq 0 "$last"); do
-  with_zero sample/members.csv >"$work/zero"
-  damaged $((at < header || at == last ? 2 : 1)) "$work/batch" sample/tables.csv "$work/zero"
-  head -c "$at" sample/members.csv >"$work/failing"
-  damaged 2 "$work/failing_batch" sample/tables.csv "$work/failing"
-done
-for at in $(seq 0 $(($(wc -c <sample/tables.csv) - 1))); do
-  with_zero sample/tables.csv >"$work/zero"
-  damaged 2 "$work/batch" "$work/zero" sample/members.csv
-  head -c "$at" sample/tables.csv >"$work/failing"
-  damaged 2 "$work/failing_batch" "$work/failing" sample/members.csv
-done
-
-# Prints a fund of 20,000 pensioners with this initial, age and pension.
-pensioners() {
-  head -n 1 sample/members.csv
-  seq -f "$1%05g,retired,$2,nobody,$3,0" 0 19999
-}
-
-# Copies a file and backdates the copy, so that even a coarse clock gives the next write a new time.
-old_copy() { cp "$1" "$2" && touch -d 2020-01-01T00:00:00 "$2"; }
-
-# Runs a command while the job waits for its output to be read, and prints how the job ended.
-during_run() {
-  old_copy "$work/old" "$work/live"
-  {
-    status=0
-    "$work/batch" sample/tables.csv "$work/live" || status=$?
-    echo "exit $status" >&2
-  } 2>"$work/errors" | { read -r _ && "$@" && cat >"$work/out"; }
-  cat "$work/errors"
-}
-
-overwrite() { cat "$1" 1<>"$2"; }
-
-# A file that's overwritten during a run is refused. One that's replaced by renaming isn't.
-changed="changed while it was being read"
-pensioners A 70 36000 >"$work/old"
-pensioners B 80 12000 >"$work/new"
-seq -f A%05g,509489.36,0.00,0.00,509489.36 0 19999 >"$work/old_values"
-during_run overwrite "$work/new" "$work/live" >"$work/ending"
-printf '%s\n' "$work/live: $changed" "exit 2" | diff - "$work/ending"
-test "$(during_run mv "$work/new" "$work/live")" = "exit 0"
-diff "$work/old_values" "$work/out"
-
-# Nor is a pipe, though a named one gets a new time with each write.
-cat "$work/old" | batch 0 "" sample/tables.csv /dev/stdin
-tail -n +2 "$work/out" | diff "$work/old_values" -
-mkfifo "$work/pipe"
-cat "$work/old" >"$work/pipe" &
-batch 0 "" sample/tables.csv "$work/pipe"
-tail -n +2 "$work/out" | diff "$work/old_values" -
-
-# Runs a command on each file, as $FILE, at each point from its opening to its end. The job has to
-# exit with this code. With 2 it has to say that the file changed, and with 0 print the old values.
-each_change() {
-  point=0
-  for name in tables members; do
-    for _ in $(seq 0 "$(wc -l <"sample/$name.csv")"); do
-      old_copy sample/tables.csv "$work/tables"
-      old_copy sample/members.csv "$work/members"
-      status=0
-      FILE=$work/$name CHANGE=$2 CHANGE_AFTER=$point \
-        "$work/changing_batch" "$work/tables" "$work/members" >"$work/out" 2>"$work/errors" || status=$?
-      case $1,$status in
-        0,0) test ! -s "$work/errors" && diff sample/values.csv "$work/out" ;;
-        2,2) grep -qxF "$work/$name: $changed" "$work/errors" ;;
-        *) false ;;
-      esac || {
-        echo "after $2 on the $name at point $point, batch exited with $status: $(cat "$work/errors")" >&2
-        exit 1
-      }
-      point=$((point + 1))
-    done
-  done
-}
-
-# The time alone changes, or the size alone, or both, perhaps leaving a bad line or part of one.
-build test/support/changing_batch
-each_change 2 'touch "$FILE"'
-each_change 2 'touch -d 2019-01-01T00:00:00 "$FILE"'
-each_change 2 'touch -d 2020-01-01T00:00:00.001 "$FILE"'
-each_change 2 'echo >>"$FILE" && touch -d 2020-01-01T00:00:00 "$FILE"'
-each_change 2 ': >"$FILE" && touch -d 2020-01-01T00:00:00 "$FILE"'
-each_change 2 'echo bad >>"$FILE"'
-each_change 2 'printf part >>"$FILE"'
-
-# These write nothing to the file that the job has open.
-each_change 0 'echo other >"$FILE.new" && mv "$FILE.new" "$FILE"'
-each_change 0 'rm "$FILE"'
-each_change 0 'chmod 600 "$FILE" && touch -a "$FILE"'

@@ -33,8 +33,10 @@ check() {
 # Runs a program that was built. The helpers below look at what it leaves: its output in `out`, its
 # complaints in `errors`, and its exit code in $status.
 run() {
+  local program="$work/$1"
   last_run=$* status=0
-  "$work/$@" >out 2>errors || status=$?
+  shift
+  "$program" "$@" >out 2>errors || status=$?
 }
 
 fail() {
