@@ -155,6 +155,9 @@ tables_are_refused() {
   batch 2 "$2" tables "$members"
   expect_no_output
 }
+check tables_are_refused '2s/.*/deaths,18,29,0.0004/' "tables:2: unknown table"
+check tables_are_refused '2s/.*/death,18,29,0.04%/' "tables:2: bad rate"
+check tables_are_refused '2s/.*/death,18,29,0,0004/' "tables:2: expected 4 cells"
 check tables_are_refused 's/^death,18,/death,18+0,/' "tables:2: bad age"
 check tables_are_refused 's/^death,70,/death,71,/' \
   'tables: the move from "retired" to "widowed" has no entry at age 70'
@@ -178,3 +181,48 @@ members:7: expected 6 cells" "$tables" members
   expect_output <"$values"
 }
 check bad_members_are_named_and_the_rest_valued
+
+empty_lines_are_skipped_and_repeated_ones_valued() {
+  didier=Didier,retired,70,67,36000,0
+  fund "" $didier "" $didier X,retired,70,67,36000,0, >members
+  batch 1 "members:6: expected 6 cells" "$tables" members
+  report Didier,509489.36,0.00,119268.79,628758.15 Didier,509489.36,0.00,119268.79,628758.15 | expect_output
+}
+check empty_lines_are_skipped_and_repeated_ones_valued
+
+a_fund_may_have_no_members() {
+  fund >members
+  batch 0 "" "$tables" members
+  report | expect_output
+}
+check a_fund_may_have_no_members
+
+# Files that can't be used at all.
+
+swapped_files_are_refused() {
+  batch 2 "$members: the first line has to be table,first age,last age,chance" "$members" "$tables"
+  expect_no_output
+}
+check swapped_files_are_refused
+
+members_have_to_begin_with_their_header() {
+  : >empty
+  { printf '\357\273\277' && cat "$members"; } >byte_order_mark
+  for file in empty byte_order_mark; do
+    batch 2 "$file: the first line has to be member,state,age,spouse,pension,salary" "$tables" $file
+    expect_no_output
+  done
+}
+check members_have_to_begin_with_their_header
+
+a_missing_file_is_named() {
+  batch 2 "absent: No such file or directory" "$tables" absent
+  expect_no_output
+}
+check a_missing_file_is_named
+
+a_full_disk_is_reported() {
+  ln -s /dev/full out
+  batch 2 "standard output: No space left on device" "$tables" "$members"
+}
+check a_full_disk_is_reported

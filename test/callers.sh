@@ -2,11 +2,21 @@
 # Tests calls of the library from C, and the mistakes that README.md warns a caller of.
 . test/support/helpers.sh
 
-the_example_values_its_member() {
-  build "$root/hosts/c/example.c"
+# Runs hosts/c/example.c, after an edit by sed.
+run_example() {
+  sed "$1" "$root/hosts/c/example.c" >example.c
+  build example.c
   run example
+}
+
+expect_centimes() {
   expect_ending 0 ""
-  echo "173049 centimes" | expect_output
+  echo "$1 centimes" | expect_output
+}
+
+the_example_values_its_member() {
+  run_example ""
+  expect_centimes 173049
 }
 check the_example_values_its_member
 
@@ -16,6 +26,15 @@ threads_share_a_basis() {
   expect_ending 0 ""
 }
 check threads_share_a_basis
+
+a_spouses_age_is_ignored_without_its_kind() {
+  spouse=".spouse.kind = pensions_Spouse_nobody"
+  run_example "s/$spouse/.spouse = {.aged = 40}/"
+  expect_ending 1 "the marriage table has no entry"
+  run_example "s/$spouse/.spouse = {.kind = pensions_Spouse_nobody, .aged = 40}/"
+  expect_centimes 173049
+}
+check a_spouses_age_is_ignored_without_its_kind
 
 an_unmarked_state_is_the_members() {
   sed '/"widowed early"/s/ .life = pensions_Life_spouse,//' "$root/hosts/c/batch.c" >unmarked.c
