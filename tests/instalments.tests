@@ -1,6 +1,7 @@
 // Pensions that are paid in instalments. The figures here don't come from the model.
 
 import random
+import ./helpers { someone, verdict }
 import ./plans { any_member, any_plan }
 import /pensions { Member, compile }
 import /src/assumptions { Assumptions, Benefit, Payment, Timing }
@@ -11,10 +12,6 @@ import /src/states { Move, State, Transitions }
 import /src/tables { Row }
 import /src/valuation { Francs, Valuation }
 
-fn someone(state: Str, age: Int, spouse: Spouse = :nobody) -> Member {
-  Member { state: state.bytes, age, spouse, amounts: [24_000] }
-}
-
 fn monthly(state: Str, shares: [Row]) -> Payment {
   Payment { state, amount: "pension", shares, instalments: 12 }
 }
@@ -23,10 +20,8 @@ fn short_retirement() -> Assumptions {
   retirement(ages(65, 67), leaving: 0.5, interest: 0.02, shares: [1])
 }
 
-fn shown(valuation: Valuation) -> Text { "{valuation.payments} worth {valuation.total}" }
-
 fn old_age_pension(age: Int, instalments: Int, timing: Timing) -> Text {
-  shown(compile(paid_in(short_retirement(), instalments, timing)).value(someone("retired", age)))
+  verdict(paid_in(short_retirement(), instalments, timing), someone("retired", age))
 }
 
 test old_age_pension {
@@ -41,12 +36,12 @@ test old_age_pension {
 }
 
 test "a payment is yearly in advance unless it says otherwise" {
-  expect shown(compile(short_retirement()).value(someone("retired", 65)))
+  expect verdict(short_retirement(), someone("retired", 65))
     == "[24000.00, 12000.00, 6000.00] worth 41531.72"
 }
 
 test "half a centime of a monthly pension goes up" {
-  member = Member { ..someone("retired", 67), amounts: [24_000.12] }
+  member = someone("retired", 67, amounts: [24_000.12])
   valuation = compile(paid_in(short_retirement(), 12)).value(member)
   expect valuation.payments == [13_000.07] and valuation.total == 13_000.07
 }
@@ -120,7 +115,7 @@ fn plan_with_spouse() -> Assumptions {
 }
 
 test "a spouse gets the end part of the year of death, at the share for their next age" {
-  member = someone("retired", 80, each(Spouse.aged(77), :assumed))
+  member = someone("retired", 80, spouse: each(Spouse.aged(77), :assumed))
   valuation = compile(plan_with_spouse()).value(member)
   [old_age, spouse] = valuation.benefits else panic("the plan has two benefits")
   expect spouse.payments == [5_940, 9_990, 2_340] and spouse.value == 18_270
@@ -130,7 +125,7 @@ test "a spouse gets the end part of the year of death, at the share for their ne
 test "a spouse's end part isn't paid at an age that their state lacks" {
   var plan = plan_with_spouse()
   plan.spouses.marriages[0].age_difference = -4
-  expect compile(plan).value(someone("retired", 80, :assumed)) fails Refusal {
+  expect compile(plan).value(someone("retired", 80, spouse: :assumed)) fails Refusal {
     reason: :missing_age,
     age: some(77),
     ..,

@@ -1,6 +1,7 @@
 // Members whose age is given in years and months. The figures here don't come from the model.
 
 import random
+import ./helpers { someone, verdict }
 import ./model { whole_ages }
 import ./plans { any_member_with_months, any_plan }
 import /pensions { Member, compile, explain }
@@ -11,21 +12,12 @@ import /src/spouses { LifeTable, Marriage, Spouse }
 import /src/states { Move, State, Transitions }
 import /src/valuation { Francs }
 
-fn pensioner(age: Int, months: Int, spouse: Spouse = :nobody) -> Member {
-  Member { state: "retired".bytes, age, spouse, amounts: [24_000], months }
-}
-
 fn short_retirement() -> Assumptions {
   retirement(ages(65, 67), leaving: 0.5, interest: 0.02, shares: [1])
 }
 
-fn verdict(plan: Assumptions, member: Member) -> Text {
-  valuation = compile(plan).value(member) catch refusal { return explain(refusal) }
-  "{valuation.payments} worth {valuation.total}"
-}
-
 fn old_age_pension(age: Int, months: Int) -> Text {
-  verdict(short_retirement(), pensioner(age, months))
+  verdict(short_retirement(), someone("retired", age, months))
 }
 
 test old_age_pension {
@@ -45,17 +37,17 @@ test "months that are left out are zero" {
 }
 
 test "the figures are weighted before they're rounded" {
-  expect verdict(short_retirement(), Member { ..pensioner(65, 6), amounts: [24_000.04] })
+  expect verdict(short_retirement(), someone("retired", 65, months: 6, amounts: [24_000.04]))
     == "[24000.04, 12000.02, 3000.01] worth 38648.28"
 }
 
 test "months apply with instalments" {
-  expect verdict(paid_in(short_retirement(), 12), pensioner(65, 3))
+  expect verdict(paid_in(short_retirement(), 12), someone("retired", 65, months: 3))
     == "[18500.00, 8562.50, 2437.50] worth 29089.97"
 }
 
 test "months outside 0 to 11 are refused" {
-  member = pensioner(65, each(Int.min_value(), -1, 12, Int.max_value()))
+  member = someone("retired", 65, months: each(Int.min_value(), -1, 12, Int.max_value()))
   expect compile(short_retirement()).value(member) fails Refusal { reason: :bad_months, .. }
   expect verdict(short_retirement(), member) == "the member's months have to be from 0 to 11"
 }
@@ -64,7 +56,7 @@ fn near_retirement(state: Str, age: Int, months: Int) -> Text {
   var plan = retirement(ages(65, 66), leaving: 0.5, interest: 0, shares: [1])
   plan.transitions.states.push(State { name: "working", ages: ages(63, 64), next: "retired" })
   plan.transitions.moves.push(Move { from: "working", to: none, chances: [row(63, 64, 0.1)] })
-  verdict(plan, Member { ..pensioner(age, months), state: state.bytes })
+  verdict(plan, someone(state, age, months))
 }
 
 test near_retirement {
@@ -99,14 +91,14 @@ test "at the last age of a spouse's state, the second figure is in its next stat
     ],
   }
 
-  widow = Member { ..pensioner(44, 3), state: "young".bytes }
+  widow = someone("young", 44, months: 3)
   expect verdict(plan, widow) == "[9000.00, 8640.00] worth 17640.00"
 }
 
 test "years are listed as far as the older age's go, if that's further" {
   var plan = short_retirement()
   plan.transitions.moves[0].chances = [row(65, 65, 1), row(66, 66, 0.5), row(67, 67, 1)]
-  expect verdict(plan, pensioner(65, 6)) == "[24000.00, 6000.00] worth 29882.35"
+  expect verdict(plan, someone("retired", 65, months: 6)) == "[24000.00, 6000.00] worth 29882.35"
 }
 
 fn plan_with_spouse() -> Assumptions {
@@ -121,7 +113,8 @@ fn plan_with_spouse() -> Assumptions {
 }
 
 test "a known spouse is a year older in the second figure too" {
-  valuation = compile(plan_with_spouse()).value(pensioner(80, 4, :aged(77)))
+  valuation =
+    compile(plan_with_spouse()).value(someone("retired", 80, months: 4, spouse: :aged(77)))
   [old_age, spouse] = valuation.benefits else panic("the plan has two benefits")
   expect old_age.payments == [24_000, 8_000, 0, 0] and old_age.value == 32_000
   expect spouse.payments == [0, 8_160, 8_832, 3_456] and spouse.value == 20_448
@@ -129,14 +122,14 @@ test "a known spouse is a year older in the second figure too" {
 }
 
 test "months apply to someone who's already widowed" {
-  widow = Member { ..pensioner(78, 6, each(Spouse.nobody, :assumed)), state: "widowed".bytes }
+  widow = someone("widowed", 78, months: 6, spouse: each(Spouse.nobody, :assumed))
   expect verdict(plan_with_spouse(), widow) == "[14400.00, 9360.00, 2880.00] worth 26640.00"
 }
 
 test "a known spouse needs both ages in the life table" {
-  expect verdict(plan_with_spouse(), pensioner(80, 0, :aged(80)))
+  expect verdict(plan_with_spouse(), someone("retired", 80, months: 0, spouse: :aged(80)))
     == "[24000.00, 12000.00] worth 36000.00"
-  expect verdict(plan_with_spouse(), pensioner(80, 1, :aged(80)))
+  expect verdict(plan_with_spouse(), someone("retired", 80, months: 1, spouse: :aged(80)))
     == "the spouses' life table has no entry at age 81"
 }
 
@@ -144,13 +137,16 @@ test "a spouse who could be stranded only at the older age refuses a member with
   var plan = plan_with_spouse()
   plan.transitions.moves[0].chances = [row(80, 81, 1)]
   plan.spouses.marriages = [Marriage { ages: ages(80, 81), chance: 1, age_difference: -1 }]
-  expect verdict(plan, pensioner(80, 0, :assumed)) == "[24000.00, 14400.00] worth 38400.00"
-  expect verdict(plan, pensioner(80, 1, :assumed)) == `state "widowed" has no entry at age 81`
+  expect verdict(plan, someone("retired", 80, months: 0, spouse: :assumed))
+    == "[24000.00, 14400.00] worth 38400.00"
+  expect verdict(plan, someone("retired", 80, months: 1, spouse: :assumed))
+    == `state "widowed" has no entry at age 81`
 }
 
 test "the greatest age, or spouse's age, is refused without a year being added to it" {
   top = Int.max_value()
-  member = each(pensioner(top, 1), pensioner(80, 1, :aged(top)))
+  member =
+    each(someone("retired", top, months: 1), someone("retired", 80, months: 1, spouse: :aged(top)))
   expect compile(plan_with_spouse()).value(member) fails Refusal { age: some(age), .. }
     and age == top
 }
@@ -180,14 +176,14 @@ test "months don't move a value that's the same at both ages, however large" {
   for i in 0..50 {
     amount = Francs((1 << 53) + 2 * i + 1)
     for months in 1..=11 {
-      expect_between_whole_ages(plan, Member { ..pensioner(65, months), amounts: [amount] })
+      expect_between_whole_ages(plan, someone("retired", 65, months, amounts: [amount]))
     }
   }
 }
 
 test "a value that fits is reported, even if it wouldn't fit at one of the whole ages" {
   plan = retirement(ages(65, 66), leaving: 0, interest: 0, shares: [1])
-  member = Member { ..pensioner(65, 6), amounts: [60_000_000_000_000_000] }
+  member = someone("retired", 65, months: 6, amounts: [60_000_000_000_000_000])
   expect compile(plan).value(member).total == 90_000_000_000_000_000
   expect compile(plan).value(Member { ..member, months: each(0, 1) }) fails Refusal {
     reason: :too_large,

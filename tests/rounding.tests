@@ -1,5 +1,6 @@
 // Figures on or near half a centime, worked by hand.
 
+import ./helpers { someone }
 import /pensions { Member, compile }
 import /src/assumptions { Assumptions }
 import /src/refusal { Refusal }
@@ -12,7 +13,7 @@ import /src/valuation { Francs, Valuation }
 // Values a member at the first age of retirement.
 fn value_of(plan: Assumptions, pension: Francs, spouse: Spouse = :nobody) -> Valuation {
   age = plan.transitions.states[0].ages.first
-  compile(plan).value(Member { state: "retired".bytes, age, spouse, amounts: [pension] })
+  compile(plan).value(someone("retired", age, spouse: spouse, amounts: [pension]))
 }
 
 fn paid_once(share: Rate, amount: Francs) -> Francs {
@@ -69,9 +70,7 @@ test "each benefit's half goes up before they're added" {
   var plan = retirement(ages(64, 64), leaving: 1, interest: 0.02, shares: [0.7, 0.75])
   plan.amounts.push("salary")
   plan.benefits[1].payments[0].amount = "salary"
-  amounts: List<Francs> = [36_580.95, 76_530.90]
-  valuation =
-    compile(plan).value(Member { state: "retired".bytes, age: 64, spouse: :nobody, amounts })
+  valuation = compile(plan).value(someone("retired", 64, amounts: [36_580.95, 76_530.90]))
   expect valuation.benefits.map(benefit => benefit.value) == [25_606.67, 57_398.18]
   expect valuation.total == 83_004.85 and valuation.payments == [83_004.85]
 }

@@ -1,6 +1,7 @@
 // Chances that are too small for a float, which takes some 26 years that hardly anyone survives.
 
 import random
+import ./helpers { someone, verdict }
 import ./model { expect_as_modeled }
 import ./plans { draw_instalments, with_months }
 import ./shapes { any_members }
@@ -10,34 +11,36 @@ import /src/samples { ages, flat, retirement, row }
 import /src/spouses { LifeTable, Marriage, Spouse, Spouses }
 import /src/states { Move, State }
 import /src/tables { Rate, Row }
+import /src/valuation { Francs }
 
 const nearly_one = Rate(0.999999999999)
 
-fn verdict(plan: Assumptions, spouse: Spouse = :nobody) -> Text {
-  member = Member { state: "retired".bytes, age: 60, spouse, amounts: [1000] }
-  valuation = compile(plan).value(member) catch refusal { return explain(refusal) }
-  "{valuation.total} over {valuation.payments.size} years"
+// Values a pension of 1,000 at 60. There are too many payments to write out, so this counts them.
+fn total_and_years(plan: Assumptions, spouse: Spouse = :nobody) -> (Francs, Int) {
+  valuation = compile(plan).value(someone("retired", 60, spouse: spouse, amounts: [1000]))
+  (valuation.total, valuation.payments.size)
 }
 
 // Interest makes up exactly for those who leave, so each year's payment is worth 1,000 today.
-fn verdict_up_to(last_age: Int) -> Text {
-  verdict(retirement(ages(60, last_age), leaving: nearly_one, interest: -nearly_one, shares: [1]))
+fn level_up_to(last_age: Int) -> Assumptions {
+  retirement(ages(60, last_age), leaving: nearly_one, interest: -nearly_one, shares: [1])
 }
 
-test verdict_up_to {
-  85  => "26000.00 over 26 years"
-  100 => "the rounding error in a value is too large to report in centimes"
+test "interest can make a tiny chance count, but not one that has lost its digits" {
+  expect total_and_years(level_up_to(85)) == (26_000, 26)
+  expect verdict(level_up_to(100), someone("retired", 60, amounts: [1000]))
+    == "the rounding error in a value is too large to report in centimes"
 }
 
 test "every year is listed, however unlikely its payment" {
   plan = retirement(ages(60, 100), leaving: nearly_one, interest: 0.02, shares: [1])
-  expect verdict(plan) == "1000.00 over 41 years"
-  expect verdict(widowed_up_to(101), each(Spouse.assumed, :aged(60))) == "980.39 over 42 years"
+  expect total_and_years(plan) == (1000, 41)
+  expect total_and_years(widowed_up_to(101), each(Spouse.assumed, :aged(60))) == (980.39, 42)
 }
 
 test "a spouse's missing age is refused, however unlikely the death" {
-  expect verdict(widowed_up_to(100), each(Spouse.assumed, :aged(60)))
-    == `state "widowed" has no entry at age 101`
+  member = someone("retired", 60, spouse: each(Spouse.assumed, :aged(60)), amounts: [1000])
+  expect verdict(widowed_up_to(100), member) == `state "widowed" has no entry at age 101`
 }
 
 // The member dies by 100, and leaves a spouse of the same age, who's paid once.
