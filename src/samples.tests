@@ -59,18 +59,21 @@ pub fn small_plan() -> Assumptions {
   }
 }
 
+// Adds the spouse's state "widowed", and makes leaving "retired" a death that leads there.
+pub fn add_widowed(edit plan: Assumptions, span: Ages, deaths: [Row]) {
+  plan.transitions.states.push(State { name: "widowed", life: :spouse, ages: span })
+  for edit move in plan.transitions.moves {
+    if move.from == "retired" { move.to = "widowed" }
+  }
+
+  plan.transitions.moves.push(Move { from: "widowed", to: none, chances: deaths })
+}
+
 // The small plan, with 60% of the pension for the spouse of someone who dies in retirement. Spouses
 // are 50 to 53, and die faster once they're widowed.
 pub fn plan_with_spouses() -> Assumptions {
   var plan = small_plan()
-  plan.transitions.states.push(State { name: "widowed", life: :spouse, ages: ages(51, 53) })
-  plan.transitions.moves[2].to = "widowed"
-  plan.transitions.moves.push(Move {
-    from: "widowed",
-    to: none,
-    chances: [row(51, 52, 0.5), row(53, 53, 1)],
-  })
-
+  add_widowed(edit plan, ages(51, 53), deaths: [row(51, 52, 0.5), row(53, 53, 1)])
   plan.spouses.life_table = LifeTable {
     ages: ages(50, 53),
     deaths: [row(50, 52, 0.1), row(53, 53, 1)],
@@ -101,4 +104,9 @@ pub fn retirement(span: Ages, leaving: Rate, interest: Rate, shares: [Rate]) -> 
       payments: [flat("retired", "pension", share)],
     }),
   }
+}
+
+// This is the plan of hosts/c/example.c, and of the worked examples in README.md.
+pub fn short_retirement() -> Assumptions {
+  retirement(ages(65, 67), leaving: 0.5, interest: 0.02, shares: [1])
 }

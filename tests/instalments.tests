@@ -6,7 +6,7 @@ import ./plans { any_member, any_plan }
 import /pensions { Member, compile }
 import /src/assumptions { Assumptions, Benefit, Payment, Timing }
 import /src/refusal { Refusal }
-import /src/samples { ages, flat, paid_in, retirement, row }
+import /src/samples { add_widowed, ages, flat, paid_in, retirement, row, short_retirement }
 import /src/spouses { LifeTable, Marriage, Spouse, Spouses }
 import /src/states { Move, State, Transitions }
 import /src/tables { Row }
@@ -14,10 +14,6 @@ import /src/valuation { Francs, Valuation }
 
 fn monthly(state: Str, shares: [Row]) -> Payment {
   Payment { state, amount: "pension", shares, instalments: 12 }
-}
-
-fn short_retirement() -> Assumptions {
-  retirement(ages(65, 67), leaving: 0.5, interest: 0.02, shares: [1])
 }
 
 fn old_age_pension(age: Int, instalments: Int, timing: Timing) -> Text {
@@ -96,14 +92,10 @@ test "a move into the next state is a move, and the rest pass after an instalmen
   expect valuation.benefits.map(benefit => benefit.payments) == [[9_600], [4_800]]
 }
 
-fn plan_with_spouse() -> Assumptions {
+fn monthly_spouse_pension() -> Assumptions {
   var plan = retirement(ages(80, 80), leaving: 1, interest: 0, shares: [1])
-  plan.transitions.states.push(State { name: "widowed", life: :spouse, ages: ages(78, 79) })
-  plan.transitions.moves = [
-    Move { from: "retired", to: "widowed", chances: [row(80, 80, 1)] },
-    Move { from: "widowed", to: none, chances: [row(78, 78, 0.5), row(79, 79, 1)] },
-  ]
   deaths = [row(77, 77, 0.1), row(78, 78, 0.5), row(79, 79, 1)]
+  add_widowed(edit plan, ages(78, 79), deaths[1..])
   plan.spouses = Spouses {
     life_table: LifeTable { ages: ages(77, 79), deaths },
     marriages: [Marriage { ages: ages(80, 80), chance: 0.9, age_difference: -3 }],
@@ -116,14 +108,14 @@ fn plan_with_spouse() -> Assumptions {
 
 test "a spouse gets the end part of the year of death, at the share for their next age" {
   member = someone("retired", 80, spouse: each(Spouse.aged(77), :assumed))
-  valuation = compile(plan_with_spouse()).value(member)
+  valuation = compile(monthly_spouse_pension()).value(member)
   [old_age, spouse] = valuation.benefits else panic("the plan has two benefits")
   expect spouse.payments == [5_940, 9_990, 2_340] and spouse.value == 18_270
   expect old_age.value == 24_000 and valuation.total == 42_270
 }
 
 test "a spouse's end part isn't paid at an age that their state lacks" {
-  var plan = plan_with_spouse()
+  var plan = monthly_spouse_pension()
   plan.spouses.marriages[0].age_difference = -4
   expect compile(plan).value(someone("retired", 80, spouse: :assumed)) fails Refusal {
     reason: :missing_age,

@@ -7,14 +7,10 @@ import ./plans { any_member_with_months, any_plan }
 import /pensions { Member, compile, explain }
 import /src/assumptions { Assumptions, Benefit }
 import /src/refusal { Refusal }
-import /src/samples { ages, flat, paid_in, retirement, row }
+import /src/samples { add_widowed, ages, flat, paid_in, retirement, row, short_retirement }
 import /src/spouses { LifeTable, Marriage, Spouse }
 import /src/states { Move, State, Transitions }
 import /src/valuation { Francs }
-
-fn short_retirement() -> Assumptions {
-  retirement(ages(65, 67), leaving: 0.5, interest: 0.02, shares: [1])
-}
 
 fn old_age_pension(age: Int, months: Int) -> Text {
   verdict(short_retirement(), someone("retired", age, months))
@@ -101,12 +97,10 @@ test "years are listed as far as the older age's go, if that's further" {
   expect verdict(plan, someone("retired", 65, months: 6)) == "[24000.00, 6000.00] worth 29882.35"
 }
 
-fn plan_with_spouse() -> Assumptions {
+fn couple_near_eighty() -> Assumptions {
   var plan = retirement(ages(80, 81), leaving: 0.5, interest: 0, shares: [1])
-  plan.transitions.states.push(State { name: "widowed", life: :spouse, ages: ages(78, 80) })
-  plan.transitions.moves[0].to = "widowed"
   deaths = [row(77, 77, 0.1), row(78, 78, 0.2), row(79, 79, 0.5), row(80, 80, 1)]
-  plan.transitions.moves.push(Move { from: "widowed", to: none, chances: deaths[1..] })
+  add_widowed(edit plan, ages(78, 80), deaths[1..])
   plan.spouses.life_table = LifeTable { ages: ages(77, 80), deaths }
   plan.benefits.push(Benefit { name: "spouse", payments: [flat("widowed", "pension", 0.6)] })
   plan
@@ -114,7 +108,7 @@ fn plan_with_spouse() -> Assumptions {
 
 test "a known spouse is a year older in the second figure too" {
   valuation =
-    compile(plan_with_spouse()).value(someone("retired", 80, months: 4, spouse: :aged(77)))
+    compile(couple_near_eighty()).value(someone("retired", 80, months: 4, spouse: :aged(77)))
   [old_age, spouse] = valuation.benefits else panic("the plan has two benefits")
   expect old_age.payments == [24_000, 8_000, 0, 0] and old_age.value == 32_000
   expect spouse.payments == [0, 8_160, 8_832, 3_456] and spouse.value == 20_448
@@ -123,18 +117,18 @@ test "a known spouse is a year older in the second figure too" {
 
 test "months apply to someone who's already widowed" {
   widow = someone("widowed", 78, months: 6, spouse: each(Spouse.nobody, :assumed))
-  expect verdict(plan_with_spouse(), widow) == "[14400.00, 9360.00, 2880.00] worth 26640.00"
+  expect verdict(couple_near_eighty(), widow) == "[14400.00, 9360.00, 2880.00] worth 26640.00"
 }
 
 test "a known spouse needs both ages in the life table" {
-  expect verdict(plan_with_spouse(), someone("retired", 80, months: 0, spouse: :aged(80)))
+  expect verdict(couple_near_eighty(), someone("retired", 80, months: 0, spouse: :aged(80)))
     == "[24000.00, 12000.00] worth 36000.00"
-  expect verdict(plan_with_spouse(), someone("retired", 80, months: 1, spouse: :aged(80)))
+  expect verdict(couple_near_eighty(), someone("retired", 80, months: 1, spouse: :aged(80)))
     == "the spouses' life table has no entry at age 81"
 }
 
 test "a spouse who could be stranded only at the older age refuses a member with months" {
-  var plan = plan_with_spouse()
+  var plan = couple_near_eighty()
   plan.transitions.moves[0].chances = [row(80, 81, 1)]
   plan.spouses.marriages = [Marriage { ages: ages(80, 81), chance: 1, age_difference: -1 }]
   expect verdict(plan, someone("retired", 80, months: 0, spouse: :assumed))
@@ -147,7 +141,7 @@ test "the greatest age, or spouse's age, is refused without a year being added t
   top = Int.max_value()
   member =
     each(someone("retired", top, months: 1), someone("retired", 80, months: 1, spouse: :aged(top)))
-  expect compile(plan_with_spouse()).value(member) fails Refusal { age: some(age), .. }
+  expect compile(couple_near_eighty()).value(member) fails Refusal { age: some(age), .. }
     and age == top
 }
 

@@ -4,7 +4,7 @@ import ./helpers { someone }
 import /pensions { Member, compile }
 import /src/assumptions { Assumptions }
 import /src/refusal { Refusal }
-import /src/samples { ages, retirement, row }
+import /src/samples { add_widowed, ages, retirement, row }
 import /src/spouses { LifeTable, Marriage, Spouse, Spouses }
 import /src/states { Move, State }
 import /src/tables { Rate }
@@ -89,9 +89,7 @@ test "half a centime of a discounted value goes up" {
 
 test "half a centime of a spouse's pension goes up" {
   var plan = retirement(ages(80, 80), leaving: 1, interest: 0, shares: [0.6])
-  plan.transitions.states.push(State { name: "widowed", life: :spouse, ages: ages(78, 78) })
-  plan.transitions.moves[0].to = "widowed"
-  plan.transitions.moves.push(Move { from: "widowed", to: none, chances: [row(78, 78, 1)] })
+  add_widowed(edit plan, ages(78, 78), deaths: [row(78, 78, 1)])
   plan.benefits[0].payments[0].state = "widowed"
   plan.spouses = Spouses {
     life_table: LifeTable { ages: ages(77, 78), deaths: [row(77, 77, 0.05), row(78, 78, 1)] },

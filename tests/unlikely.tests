@@ -7,7 +7,7 @@ import ./plans { draw_instalments, with_months }
 import ./shapes { any_members }
 import /pensions { Member, compile, explain }
 import /src/assumptions { Assumptions, Benefit }
-import /src/samples { ages, flat, retirement, row }
+import /src/samples { add_widowed, ages, flat, retirement, row }
 import /src/spouses { LifeTable, Marriage, Spouse, Spouses }
 import /src/states { Move, State }
 import /src/tables { Rate, Row }
@@ -46,9 +46,7 @@ test "a spouse's missing age is refused, however unlikely the death" {
 // The member dies by 100, and leaves a spouse of the same age, who's paid once.
 fn widowed_up_to(last_age: Int) -> Assumptions {
   var plan = retirement(ages(60, 100), leaving: nearly_one, interest: 0.02, shares: [1])
-  plan.transitions.states.push(State { name: "widowed", life: :spouse, ages: ages(61, last_age) })
-  plan.transitions.moves[0].to = "widowed"
-  plan.transitions.moves.push(Move { from: "widowed", to: none, chances: [row(61, last_age, 1)] })
+  add_widowed(edit plan, ages(61, last_age), deaths: [row(61, last_age, 1)])
   plan.benefits[0].payments[0].state = "widowed"
   plan.spouses = Spouses {
     life_table: LifeTable { ages: ages(60, 101), deaths: [row(60, 100, 0), row(101, 101, 1)] },
