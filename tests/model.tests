@@ -67,7 +67,12 @@ fn add(edit chances: Chances, household: Household, chance: Fraction) {
   sum = sum.plus(chance)
 }
 
-fn a_year_later(plan: Assumptions, now: Chances) -> Chances {
+// A year's moves are made by its end. Those who made none are only a year older, or in a `next`
+// state, at the start of the following year.
+type Until = end_of_year | start_of_next
+
+// Returns who's in each state after a year, with the age that their share goes by.
+fn after_a_year(plan: Assumptions, now: Chances, until: Until) -> Chances {
   var next: Chances = Map()
   for household, chance in now {
     state = state_named(plan, household.state)
@@ -83,32 +88,17 @@ fn a_year_later(plan: Assumptions, now: Chances) -> Chances {
       }
     }
 
-    to = if household.age == state.ages.last { state.next else state.name } else { state.name }
-    arrive(edit next, plan, household, to, chance.times(Fraction.of_rate(staying)))
+    stayed = chance.times(Fraction.of_rate(staying))
+    match until {
+      :end_of_year => add(edit next, household, stayed)
+      :start_of_next => {
+        to = if household.age == state.ages.last { state.next else state.name } else { state.name }
+        arrive(edit next, plan, household, to, stayed)
+      }
+    }
   }
 
   next
-}
-
-// Returns who's in each state after a year's moves, with the age that their share goes by. Nobody
-// has passed to a `next` state yet.
-fn after_moves(plan: Assumptions, now: Chances) -> Chances {
-  var moved: Chances = Map()
-  for household, chance in now {
-    var staying = Rate(1)
-    for move in plan.transitions.moves {
-      if move.from != household.state { continue }
-      moving = look_up(move.chances, household.age)
-      staying -= moving
-      if move.to is some(to) {
-        arrive(edit moved, plan, household, to, chance.times(Fraction.of_rate(moving)))
-      }
-    }
-
-    add(edit moved, household, chance.times(Fraction.of_rate(staying)))
-  }
-
-  moved
 }
 
 type Part = start | end
@@ -152,7 +142,7 @@ fn followed(plan: Assumptions, member: Member) -> List<Chances> {
   var now: Chances = Map.of_pairs([(household, Fraction(1))]), years = List<Chances>()
   while not now.is_empty() {
     years.push(now)
-    now = a_year_later(plan, now)
+    now = after_a_year(plan, now, :start_of_next)
   }
 
   years
@@ -167,7 +157,7 @@ fn strays(plan: Assumptions, years: [Chances]) -> Faults {
 
 fn modeled(plan: Assumptions, member: Member, years: [Chances]) -> List<Figures> {
   growth = Fraction(1).plus(Fraction.of_rate(plan.interest))
-  year_ends = years.map(chances => after_moves(plan, chances))
+  year_ends = years.map(chances => after_a_year(plan, chances, :end_of_year))
   plan.benefits.map(benefit => {
     // The value is the sum that would grow to as much as the payments do, if they were all saved.
     var saved = Fraction(0), from_one_franc = Fraction(1), payments = List<Fraction>()
