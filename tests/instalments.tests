@@ -3,14 +3,14 @@
 import random
 import ./helpers { someone, verdict }
 import ./plans { any_member, any_plan }
-import /pensions { Member, compile }
+import /pensions { compile }
 import /src/assumptions { Assumptions, Benefit, Payment, Timing }
 import /src/refusal { Refusal }
 import /src/samples { add_widowed, ages, flat, paid_in, retirement, row, short_retirement }
 import /src/spouses { LifeTable, Marriage, Spouse, Spouses }
 import /src/states { Move, State, Transitions }
 import /src/tables { Row }
-import /src/valuation { Francs, Valuation }
+import /src/valuation { Francs }
 
 fn monthly(state: Str, shares: [Row]) -> Payment {
   Payment { state, amount: "pension", shares, instalments: 12 }

@@ -4,7 +4,7 @@ import random
 import ./helpers { someone, verdict }
 import ./model { whole_ages }
 import ./plans { any_member_with_months, any_plan }
-import /pensions { Member, compile, explain }
+import /pensions { Member, compile }
 import /src/assumptions { Assumptions, Benefit }
 import /src/refusal { Refusal }
 import /src/samples { add_widowed, ages, flat, paid_in, retirement, row, short_retirement }

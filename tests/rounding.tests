@@ -1,12 +1,11 @@
 // Figures on or near half a centime, worked by hand.
 
 import ./helpers { someone }
-import /pensions { Member, compile }
+import /pensions { compile }
 import /src/assumptions { Assumptions }
 import /src/refusal { Refusal }
 import /src/samples { add_widowed, ages, retirement, row }
 import /src/spouses { LifeTable, Marriage, Spouse, Spouses }
-import /src/states { Move, State }
 import /src/tables { Rate }
 import /src/valuation { Francs, Valuation }
 

@@ -2,7 +2,7 @@
 // or get the answer right if there's none. It never panics.
 
 import random
-import ./model { expect_as_modeled }
+import ./comparison { expect_as_modeled }
 import ./plans { any_plan, with_months }
 import ./shapes { any_members, any_short_shape }
 import /pensions { Member }

@@ -1,15 +1,14 @@
 // Chances that are too small for a float, which takes some 26 years that hardly anyone survives.
 
 import random
+import ./comparison { expect_as_modeled }
 import ./helpers { someone, verdict }
-import ./model { expect_as_modeled }
 import ./plans { draw_instalments, with_months }
 import ./shapes { any_members }
-import /pensions { Member, compile, explain }
+import /pensions { compile }
 import /src/assumptions { Assumptions, Benefit }
 import /src/samples { add_widowed, ages, flat, retirement, row }
 import /src/spouses { LifeTable, Marriage, Spouse, Spouses }
-import /src/states { Move, State }
 import /src/tables { Rate, Row }
 import /src/valuation { Francs }
 
