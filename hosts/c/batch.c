@@ -11,152 +11,12 @@
 #include <stdio.h>
 #include <stdlib.h>
 #include <string.h>
-#include <sys/stat.h>
 
 #include "literals.h"
-
-#ifdef __APPLE__
-#define st_mtim st_mtimespec
-#endif
+#include "reader.h"
 
 enum { DEATH, DISABLED_DEATH, DISABLEMENT, SPOUSE_DEATH, TABLE_COUNT };
 static const char *const table_names[TABLE_COUNT] = {"death", "disabled death", "disablement", "spouse death"};
-
-typedef struct {
-  const char *path;
-  FILE *file;
-  struct stat when_opened;
-  char *line;
-  size_t size, capacity;
-  long number;
-} Reader;
-
-static _Noreturn void give_up(const char *what) {
-  perror(what);
-  exit(2);
-}
-
-static bool complain(const Reader *reader, const char *problem) {
-  fprintf(stderr, "%s:%ld: %s\n", reader->path, reader->number, problem);
-  return false;
-}
-
-static void report_and_drop(const char *who, pensions_Refusal *refusal) {
-  pensions_Text why = pensions_explain(refusal);
-  fprintf(stderr, "%s: %.*s\n", who, (int)why.size, why.data);
-  pensions_drop_Text(&why);
-  pensions_drop_Refusal(refusal);
-}
-
-// This asks about the open file and not its path, so one that's renamed over it makes no difference.
-static void check_unchanged(const Reader *reader) {
-  const struct stat *then = &reader->when_opened;
-  if (!S_ISREG(then->st_mode)) return;  // A pipe is meant to be written as it's read.
-  struct stat now;
-  if (fstat(fileno(reader->file), &now) != 0) give_up(reader->path);
-  if (now.st_size != then->st_size || now.st_mtim.tv_sec != then->st_mtim.tv_sec ||
-      now.st_mtim.tv_nsec != then->st_mtim.tv_nsec) {
-    fprintf(stderr, "%s: changed while it was being read\n", reader->path);
-    exit(2);
-  }
-}
-
-// Ends the job after a complaint about a line, and says so if a change to the file may explain it.
-static _Noreturn void stop_reading(const Reader *reader) {
-  check_unchanged(reader);
-  exit(2);
-}
-
-// Moves to the next line that isn't empty. At the end, it closes the reader and returns false.
-static bool next_line(Reader *reader) {
-  ssize_t size;
-  while ((size = getline(&reader->line, &reader->capacity, reader->file)) >= 0) {
-    if (ferror(reader->file)) give_up(reader->path);  // This is only part of a line.
-    reader->number++;
-    if (reader->line[size - 1] != '\n') {
-      complain(reader, "has no line end, and may be cut short");
-      stop_reading(reader);
-    }
-    while (size > 0 && memchr("\r\n", reader->line[size - 1], 2)) reader->line[--size] = 0;
-    reader->size = size;
-    if (size > 0) return true;
-  }
-  if (!feof(reader->file)) give_up(reader->path);
-  check_unchanged(reader);
-  fclose(reader->file);
-  free(reader->line);
-  return false;
-}
-
-// C's string functions would take such a byte for the end of the line.
-static bool has_zero_byte(const Reader *reader) { return strlen(reader->line) != reader->size; }
-
-static Reader open_reader(const char *path, const char *header) {
-  Reader reader = {.path = path, .file = fopen(path, "r")};
-  if (!reader.file || fstat(fileno(reader.file), &reader.when_opened) != 0) give_up(path);
-  if (!next_line(&reader) || has_zero_byte(&reader) || strcmp(reader.line, header) != 0) {
-    fprintf(stderr, "%s: the first line has to be %s\n", path, header);
-    exit(2);
-  }
-  return reader;
-}
-
-// Cuts a line at its commas. Returns false unless it has exactly `count` cells.
-static bool split(char *line, char **cells, int count) {
-  for (int i = 0; i < count; i++) {
-    if (!(cells[i] = strsep(&line, ","))) return false;
-  }
-  return !line;
-}
-
-static bool read_age(const char *cell, int64_t *age) {
-  char *end;
-  errno = 0;
-  *age = strtoll(cell, &end, 10);
-  return end != cell && !*end && !errno;
-}
-
-// Reads 52 or 52+7, and cuts the cell after the years. The library judges the number of months.
-static bool read_age_and_months(char *cell, pensions_Member *member) {
-  char *plus;
-  strtoll(cell, &plus, 10);  // A plus sign in front of the years is part of them.
-  if (*plus == '+') {
-    size_t digits = strspn(plus + 1, "0123456789");
-    if (digits < 1 || digits > 2 || plus[1 + digits]) return false;
-    member->months = atoi(plus + 1);
-    *plus = 0;
-  }
-  return read_age(cell, &member->age);
-}
-
-static bool read_spouse(const char *cell, pensions_Spouse *spouse) {
-  spouse->kind = strcmp(cell, "assumed") == 0 ? pensions_Spouse_assumed
-               : strcmp(cell, "nobody") == 0  ? pensions_Spouse_nobody
-                                              : pensions_Spouse_aged;
-  return spouse->kind != pensions_Spouse_aged || read_age(cell, &spouse->aged);
-}
-
-static pensions_Bytes bytes(const char *cell) { return (pensions_Bytes){(const uint8_t *)cell, strlen(cell)}; }
-
-static bool add_row(const Reader *reader, pensions_RowList *tables) {
-  if (has_zero_byte(reader)) return complain(reader, "has a zero byte");
-  char *cells[4];
-  if (!split(reader->line, cells, 4)) return complain(reader, "expected 4 cells");
-  int which = 0;
-  while (which < TABLE_COUNT && strcmp(cells[0], table_names[which]) != 0) which++;
-  if (which == TABLE_COUNT) return complain(reader, "unknown table");
-
-  pensions_Ages ages;
-  if (!read_age(cells[1], &ages.first) || !read_age(cells[2], &ages.last)) return complain(reader, "bad age");
-  pensions_Decimal12OrNone rate = pensions_read_rate(bytes(cells[3]));
-  if (!rate.is_some) return complain(reader, "bad rate");
-
-  pensions_RowList *table = &tables[which];
-  table->data = realloc(table->data, (table->size + 1) * sizeof *table->data);
-  if (!table->data) give_up(reader->path);
-  table->data[table->size++] = (pensions_Row){.ages = ages, .rate = rate.value};
-  return true;
-}
 
 // A spouse gets 24% of the salary if the member dies before retiring, and 60% of the pension after.
 static pensions_BasisOrRefusal compile_plan(const pensions_RowList *tables, int64_t instalments) {
@@ -196,6 +56,61 @@ static pensions_BasisOrRefusal compile_plan(const pensions_RowList *tables, int6
     for (size_t j = 0; j < payments->size; j++) payments->data[j].instalments = instalments;
   }
   return pensions_compile(&plan);
+}
+
+static bool read_age(const char *cell, int64_t *age) {
+  char *end;
+  errno = 0;
+  *age = strtoll(cell, &end, 10);
+  return end != cell && !*end && !errno;
+}
+
+// Reads 52 or 52+7, and cuts the cell after the years. The library judges the number of months.
+static bool read_age_and_months(char *cell, pensions_Member *member) {
+  char *plus;
+  strtoll(cell, &plus, 10);  // A plus sign in front of the years is part of them.
+  if (*plus == '+') {
+    size_t digits = strspn(plus + 1, "0123456789");
+    if (digits < 1 || digits > 2 || plus[1 + digits]) return false;
+    member->months = atoi(plus + 1);
+    *plus = 0;
+  }
+  return read_age(cell, &member->age);
+}
+
+static bool read_spouse(const char *cell, pensions_Spouse *spouse) {
+  spouse->kind = strcmp(cell, "assumed") == 0 ? pensions_Spouse_assumed
+               : strcmp(cell, "nobody") == 0  ? pensions_Spouse_nobody
+                                              : pensions_Spouse_aged;
+  return spouse->kind != pensions_Spouse_aged || read_age(cell, &spouse->aged);
+}
+
+static pensions_Bytes bytes(const char *cell) { return (pensions_Bytes){(const uint8_t *)cell, strlen(cell)}; }
+
+static bool add_row(const Reader *reader, pensions_RowList *tables) {
+  char *cells[4];
+  if (!read_cells(reader, cells, 4)) return false;
+  int which = 0;
+  while (which < TABLE_COUNT && strcmp(cells[0], table_names[which]) != 0) which++;
+  if (which == TABLE_COUNT) return complain(reader, "unknown table");
+
+  pensions_Ages ages;
+  if (!read_age(cells[1], &ages.first) || !read_age(cells[2], &ages.last)) return complain(reader, "bad age");
+  pensions_Decimal12OrNone rate = pensions_read_rate(bytes(cells[3]));
+  if (!rate.is_some) return complain(reader, "bad rate");
+
+  pensions_RowList *table = &tables[which];
+  table->data = realloc(table->data, (table->size + 1) * sizeof *table->data);
+  if (!table->data) give_up(reader->path);
+  table->data[table->size++] = (pensions_Row){.ages = ages, .rate = rate.value};
+  return true;
+}
+
+static void report_and_drop(const char *who, pensions_Refusal *refusal) {
+  pensions_Text why = pensions_explain(refusal);
+  fprintf(stderr, "%s: %.*s\n", who, (int)why.size, why.data);
+  pensions_drop_Text(&why);
+  pensions_drop_Refusal(refusal);
 }
 
 static pensions_Basis load_basis(const char *path, int64_t instalments) {
@@ -242,9 +157,8 @@ static void print_years(const char *id, const pensions_Valuation *valuation) {
 }
 
 static bool value_member(const Reader *reader, const pensions_Basis *basis, bool by_year) {
-  if (has_zero_byte(reader)) return complain(reader, "has a zero byte");
   char *cells[6];
-  if (!split(reader->line, cells, 6)) return complain(reader, "expected 6 cells");
+  if (!read_cells(reader, cells, 6)) return false;
   pensions_Decimal2OrNone pension = pensions_read_francs(bytes(cells[4]));
   pensions_Decimal2OrNone salary = pensions_read_francs(bytes(cells[5]));
   if (!pension.is_some || !salary.is_some) return complain(reader, "bad amount");
