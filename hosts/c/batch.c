@@ -129,31 +129,29 @@ static pensions_Basis load_basis(const char *path, int64_t instalments) {
   return basis.ok;
 }
 
-static void print_francs(pensions_Decimal2 centimes) {
+// In place of a year, this asks for a row of values and not of payments.
+#define VALUE_TODAY SIZE_MAX
+
+// Prints the value, or one year's payment. Nothing is paid in a year that isn't listed.
+static void print_figure(pensions_Decimal2 value, const pensions_Decimal2List *payments, size_t year) {
+  pensions_Decimal2 centimes = year == VALUE_TODAY ? value : year < payments->size ? payments->data[year] : 0;
   printf(",%" PRId64 ".%02" PRId64, centimes / 100, centimes % 100);
 }
 
-static void print_values(const char *id, const pensions_Valuation *valuation) {
-  printf("%s", id);
-  for (size_t i = 0; i < valuation->benefits.size; i++) print_francs(valuation->benefits.data[i].value);
-  print_francs(valuation->total);
+static void print_row(const char *id, const pensions_Valuation *valuation, size_t year) {
+  fputs(id, stdout);
+  if (year != VALUE_TODAY) printf(",%zu", year);
+  for (size_t i = 0; i < valuation->benefits.size; i++) {
+    const pensions_BenefitValue *benefit = &valuation->benefits.data[i];
+    print_figure(benefit->value, &benefit->payments, year);
+  }
+  print_figure(valuation->total, &valuation->payments, year);
   putchar('\n');
 }
 
+// Everyone gets a row for year 0, so that the list can be matched to the membership.
 static void print_years(const char *id, const pensions_Valuation *valuation) {
-  // A member who has no years still gets a line, so that the list can be matched to the membership.
-  if (valuation->payments.size == 0) {
-    printf("%s,0", id);
-    for (size_t i = 0; i < valuation->benefits.size; i++) print_francs(0);
-    print_francs(0);
-    putchar('\n');
-  }
-  for (size_t year = 0; year < valuation->payments.size; year++) {
-    printf("%s,%zu", id, year);
-    for (size_t i = 0; i < valuation->benefits.size; i++) print_francs(valuation->benefits.data[i].payments.data[year]);
-    print_francs(valuation->payments.data[year]);
-    putchar('\n');
-  }
+  for (size_t year = 0; year == 0 || year < valuation->payments.size; year++) print_row(id, valuation, year);
 }
 
 static bool value_member(const Reader *reader, const pensions_Basis *basis, bool by_year) {
@@ -174,7 +172,8 @@ static bool value_member(const Reader *reader, const pensions_Basis *basis, bool
     report_and_drop(cells[0], &valuation.failed);
     return false;
   }
-  (by_year ? print_years : print_values)(cells[0], &valuation.ok);
+  if (by_year) print_years(cells[0], &valuation.ok);
+  else print_row(cells[0], &valuation.ok, VALUE_TODAY);
   pensions_drop_Valuation(&valuation.ok);
   return true;
 }
