@@ -43,3 +43,14 @@ an_unmarked_state_is_the_members() {
   [ "$(grep Chiara out | cut -d, -f4)" = 34471.99 ] || fail "a spouse's pension of 34471.99 for Chiara"
 }
 check an_unmarked_state_is_the_members
+
+# Erika is 81, and this adds a sum of one year's pension at that age. It's due in full today.
+a_lump_sum_in_a_copy_of_the_batch_job_stays_whole() {
+  shares='LIST(Row, {{15, 80}, 0}, {{81, 81}, 100 * PERCENT}, {{82, 110}, 0})'
+  sum="{.state = TEXT(\"widowed\"), .amount = TEXT(\"pension\"), .shares = $shares},"
+  sed "/TEXT(\"old age\")/s/\$/ $sum/" "$root/hosts/c/batch.c" >lump_sum.c
+  build lump_sum.c
+  run lump_sum "$tables" "$members" --monthly
+  expect_line Erika,30000.00,0.00,171116.72,201116.72
+}
+check a_lump_sum_in_a_copy_of_the_batch_job_stays_whole

@@ -19,6 +19,7 @@ enum { DEATH, DISABLED_DEATH, DISABLEMENT, SPOUSE_DEATH, TABLE_COUNT };
 static const char *const table_names[TABLE_COUNT] = {"death", "disabled death", "disablement", "spouse death"};
 
 // A spouse gets 24% of the salary if the member dies before retiring, and 60% of the pension after.
+// Each pension is paid in `instalments` a year. A lump sum would leave that field out.
 static pensions_BasisOrRefusal compile_plan(const pensions_RowList *tables, int64_t instalments) {
   const pensions_Ages spouse_ages = {15, 110};
   pensions_Assumptions plan = {
@@ -44,17 +45,17 @@ static pensions_BasisOrRefusal compile_plan(const pensions_RowList *tables, int6
     .amounts = LIST(Text, TEXT("pension"), TEXT("salary")),
     .benefits = LIST(Benefit,
       {.name = TEXT("old age"), .payments = LIST(Payment,
-        {.state = TEXT("retired"), .amount = TEXT("pension"), .shares = LIST(Row, {{58, 110}, 100 * PERCENT})})},
+        {.state = TEXT("retired"), .amount = TEXT("pension"), .instalments = instalments,
+         .shares = LIST(Row, {{58, 110}, 100 * PERCENT})})},
       {.name = TEXT("disability"), .payments = LIST(Payment,
-        {.state = TEXT("disabled"), .amount = TEXT("salary"), .shares = LIST(Row, {{18, 64}, 40 * PERCENT})})},
+        {.state = TEXT("disabled"), .amount = TEXT("salary"), .instalments = instalments,
+         .shares = LIST(Row, {{18, 64}, 40 * PERCENT})})},
       {.name = TEXT("spouse"), .payments = LIST(Payment,
-        {.state = TEXT("widowed early"), .amount = TEXT("salary"), .shares = LIST(Row, {spouse_ages, 24 * PERCENT})},
-        {.state = TEXT("widowed"), .amount = TEXT("pension"), .shares = LIST(Row, {spouse_ages, 60 * PERCENT})})}),
+        {.state = TEXT("widowed early"), .amount = TEXT("salary"), .instalments = instalments,
+         .shares = LIST(Row, {spouse_ages, 24 * PERCENT})},
+        {.state = TEXT("widowed"), .amount = TEXT("pension"), .instalments = instalments,
+         .shares = LIST(Row, {spouse_ages, 60 * PERCENT})})}),
   };
-  for (size_t i = 0; i < plan.benefits.size; i++) {
-    pensions_PaymentList *payments = &plan.benefits.data[i].payments;
-    for (size_t j = 0; j < payments->size; j++) payments->data[j].instalments = instalments;
-  }
   return pensions_compile(&plan);
 }
 
