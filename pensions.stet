@@ -10,7 +10,8 @@ must not panic
 part src/expected, src/promises
 
 import ./src/assumptions { Assumptions }
-import ./src/factors { CashFlow, FactorTable, Factors, is_nonzero_in }
+import ./src/cash_flows { CashFlow, is_nonzero_in }
+import ./src/factors { FactorTable, Factors }
 import ./src/names
 import ./src/precise { Precise }
 import ./src/refusal { Refusal }

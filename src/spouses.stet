@@ -1,6 +1,6 @@
 // Whom a member leaves behind.
 
-import ./factors { Yearly, add_scaled }
+import ./cash_flows { Yearly, add_scaled }
 import ./precise { Precise }
 import ./refusal { Refusal }
 import ./states { State, Transitions }

@@ -1,7 +1,7 @@
 // Discounts expected payments, and rounds them for reporting. This is the only place that rounds
 // money.
 
-import ./factors { CashFlow }
+import ./cash_flows { CashFlow }
 import ./precise { Precise }
 import ./refusal { Refusal }
 import ./tables { Rate }
