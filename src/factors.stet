@@ -7,9 +7,11 @@ import ./refusal { Refusal }
 import ./states { Destination, Life, State, Transitions }
 import ./tables { is_sound_table, max_age, rate_at }
 
-// The part of a yearly share that counts as due at the year's end. `payment` is a position in
-// `Factors.payments`.
-pub data EndPart { payment: Size, share: Precise }
+// The part of a yearly share that counts as due at the year's start, or the part at its end.
+// `payment` is a position in `Factors.payments`.
+pub data SharePart { payment: Size, share: Precise }
+
+data SplitShares { start: List<SharePart> = [], end: List<SharePart> = [] }
 
 // What's expected for someone who's in one state, at one age.
 pub data Factors {
@@ -20,7 +22,7 @@ pub data Factors {
   deaths: List<Yearly>,
   // The end parts of this state's shares at this age. They go to those who stay for this year, and
   // to those who arrived by a move during the year before.
-  end_parts: List<EndPart>,
+  end_parts: List<SharePart>,
 }
 
 // The factors for every age of every state, by the state's position and the age.
@@ -132,11 +134,11 @@ fn FactorTable.from_next_age(
   claim succeeds and result.has_deaths_of(assumptions.transitions, state, age)
 
   states = assumptions.transitions.states
-  (start_parts, end_parts) = split_shares(payments, state, age)
+  parts = split_shares(payments, state, age)
   var factors = Factors {
-    payments: start_parts,
+    payments: due_at_start(parts.start, payments.size),
     deaths: List.filled(states.size, Yearly()),
-    end_parts,
+    end_parts: parts.end,
   }
 
   destinations = assumptions.transitions.destinations(state, age)
@@ -158,7 +160,7 @@ fn FactorTable.from_next_age(
 
     if states[to].life == state.life {
       later = @at(to, age + 1)
-      due = if is_move { later.end_parts } else { end_parts }
+      due = if is_move { later.end_parts } else { parts.end }
       factors.add_end_parts(due, Precise.of_rate(chance), year: 0)
       factors.add_later(later, Precise.of_rate(chance), delay: 1)
     } else {
@@ -195,7 +197,7 @@ pub fn Factors.add_later(edit self, later: Factors, chance: Precise, delay: Size
 }
 
 // Adds what's due at the end of a year to someone who, with this chance, is then in a state.
-pub fn Factors.add_end_parts(edit self, parts: [EndPart], chance: Precise, year: Size) {
+pub fn Factors.add_end_parts(edit self, parts: [SharePart], chance: Precise, year: Size) {
   proved require every part in parts { part.payment < @payments.size }
 
   claim @payments.size == old @payments.size
@@ -217,43 +219,58 @@ spec fn has_end_part(payment: Payment, state: State, age: Int) -> Bool {
   is_paid(payment, state, age) and (payment.instalments > 1 or payment.timing == :in_arrears)
 }
 
-// Splits a state's shares at one age into each payment's start part, and the end parts that aren't
-// zero.
-fn split_shares(payments: [Payment], state: State, age: Int) -> (List<CashFlow>, List<EndPart>) {
+// Splits a state's shares at one age, and leaves out the parts that are zero.
+fn split_shares(payments: [Payment], state: State, age: Int) -> SplitShares {
   proved require state.ages.has(age)
   proved require every payment in payments {
     0 <= payment.instalments <= 12
       and if payment.state == state.name { is_sound_table(payment.shares, state.ages) }
   }
 
-  claim result.0.size == payments.size and every part in result.1 { part.payment < payments.size }
-
   // No part is left out, made up or there twice.
+  claim every part in result.start + result.end { part.payment < payments.size }
   claim every at, payment in payments {
-    result.0[at].start.size == Int(has_start_part(payment, state, age))
-      and result.0[at].end.is_empty()
-      and result.1.count(part => part.payment == at) == Int(has_end_part(payment, state, age))
+    result.start.count(part => part.payment == at) == Int(has_start_part(payment, state, age))
+      and result.end.count(part => part.payment == at) == Int(has_end_part(payment, state, age))
   }
 
-  var start_parts = List.filled(payments.size, CashFlow {}), end_parts = List<EndPart>()
+  var parts = SplitShares {}
   for at, payment in payments {
     invariant every other, each in payments {
-      end_parts.count(part => part.payment == other)
-        == Int(other < at and has_end_part(each, state, age))
+      parts.start.count(part => part.payment == other)
+          == Int(other < at and has_start_part(each, state, age))
+        and parts.end.count(part => part.payment == other)
+          == Int(other < at and has_end_part(each, state, age))
     }
 
     share = yearly_share(payment, state, age) else continue
     Weights { start, end, denominator } = payment.weights()
     if start > 0 {
-      start_parts[at].start = [share.times(Precise.ratio(start, denominator))]
+      parts.start.push(SharePart {
+        payment: at,
+        share: share.times(Precise.ratio(start, denominator)),
+      })
     }
 
     if end > 0 {
-      end_parts.push(EndPart { payment: at, share: share.times(Precise.ratio(end, denominator)) })
+      parts.end.push(SharePart { payment: at, share: share.times(Precise.ratio(end, denominator)) })
     }
   }
 
-  (start_parts, end_parts)
+  parts
+}
+
+// What's paid to someone who starts a year in the state, before it's known where they end it.
+fn due_at_start(parts: [SharePart], payment_count: Size) -> List<CashFlow> {
+  proved require every part in parts { part.payment < payment_count }
+
+  claim result.size == payment_count and every at, flow in result {
+    flow.start.size == Int(parts.any(part => part.payment == at)) and flow.end.is_empty()
+  }
+
+  var flows = List.filled(payment_count, CashFlow {})
+  for part in parts { flows[part.payment].start = [part.share] }
+  flows
 }
 
 fn yearly_share(payment: Payment, state: State, age: Int) -> Precise? {
