@@ -17,7 +17,7 @@ import ./src/precise { Precise }
 import ./src/refusal { Refusal }
 import ./src/spouses { Spouse, SurvivorTable }
 import ./src/states { State, Transitions }
-import ./src/tables { Rate }
+import ./src/tables { Rate, spec_max_age }
 import ./src/valuation { Francs, Valuation }
 
 // Someone who has been promised benefits. A widow or widower whose pension is already being paid is

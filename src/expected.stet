@@ -112,7 +112,7 @@ fn Basis.expected_payments(self, factors: Factors, amounts: [Francs]) -> List<Ca
 // keeps their difference in age from the member.
 fn Member.a_year_older(self, transitions: Transitions) -> Member {
   proved require transitions.is_sound()
-  proved require @age <= 150 and if @spouse is :aged(age) { age <= 150 }
+  proved require @age <= spec_max_age and if @spouse is :aged(age) { age <= spec_max_age }
 
   claim result.age == @age + 1 and result.amounts == @amounts
   claim every state in transitions.states {

@@ -56,9 +56,7 @@ pub spec fn Factors.has_deaths_of(self, transitions: Transitions, from: State, a
 // Whether each state has factors for its own ages and no others, all of which fit the assumptions.
 pub spec fn FactorTable.fits(self, assumptions: Assumptions) -> Bool {
   @entries_fit(assumptions) and every position, state in assumptions.transitions.states {
-    every age: Int {
-      @has(position, age) == (state.ages.first <= age <= state.ages.last)
-    }
+    every age: Int { @has(position, age) == state.ages.spans(age) }
   }
 }
 
@@ -91,7 +89,7 @@ pub fn FactorTable.new(assumptions: Assumptions) -> FactorTable fails Refusal {
     // The older ages are done.
     invariant every at, state in states {
       every other: Int {
-        compiled.has(at, other) == (state.ages.has(other) and other > age)
+        compiled.has(at, other) == (state.ages.spans(other) and other > age)
       }
     }
 
@@ -99,7 +97,7 @@ pub fn FactorTable.new(assumptions: Assumptions) -> FactorTable fails Refusal {
       invariant every at, each in states {
         every other: Int {
           compiled.has(at, other)
-            == (each.ages.has(other) and (other > age or (other == age and at < position)))
+            == (each.ages.spans(other) and (other > age or (other == age and at < position)))
         }
       }
 
@@ -122,12 +120,12 @@ fn FactorTable.from_next_age(
   age: Int,
 ) -> Factors fails Refusal {
   proved require assumptions.transitions.is_sound()
-  proved require assumptions.transitions.states.has(state) and state.ages.has(age)
+  proved require assumptions.transitions.states.has(state) and state.ages.spans(age)
   proved require payments.size == assumptions.payment_count()
   proved require every payment in payments { assumptions.allows(payment) }
   proved require @entries_fit(assumptions)
   proved require every at, next in assumptions.transitions.states {
-    if next.ages.first <= age + 1 <= next.ages.last { @has(at, age + 1) }
+    if next.ages.spans(age + 1) { @has(at, age + 1) }
   }
 
   claim succeeds and result.fits(assumptions, state.life, age)
@@ -221,7 +219,7 @@ spec fn has_end_part(payment: Payment, state: State, age: Int) -> Bool {
 
 // Splits a state's shares at one age, and leaves out the parts that are zero.
 fn split_shares(payments: [Payment], state: State, age: Int) -> SplitShares {
-  proved require state.ages.has(age)
+  proved require state.ages.spans(age)
   proved require every payment in payments {
     0 <= payment.instalments <= 12
       and if payment.state == state.name { is_sound_table(payment.shares, state.ages) }
@@ -274,7 +272,7 @@ fn due_at_start(parts: [SharePart], payment_count: Size) -> List<CashFlow> {
 }
 
 fn yearly_share(payment: Payment, state: State, age: Int) -> Precise? {
-  proved require state.ages.has(age)
+  proved require state.ages.spans(age)
   proved require if payment.state == state.name { is_sound_table(payment.shares, state.ages) }
 
   claim (result is none) == (payment.state != state.name or rate_at(payment.shares, age) == 0)

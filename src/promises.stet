@@ -5,7 +5,7 @@ part of pensions
 // Whether a member is in this state at one of its ages, with a usable spouse and amounts.
 spec fn Member.is_sound_in(self, state: State, assumptions: Assumptions) -> Bool {
   state.name.bytes == @state
-    and state.ages.first <= @age <= state.ages.last
+    and state.ages.spans(@age)
     and (if state.life == :member {
       assumptions.spouses.covers(@spouse)
     } else {
@@ -19,7 +19,7 @@ spec fn Member.is_sound_in(self, state: State, assumptions: Assumptions) -> Bool
 spec fn Basis.strands_spouse(self, member: Member, into: State, year: Int) -> Bool {
   any age: Int {
     @assumptions.spouses.can_leave(member.spouse, member.age, year, age)
-      and not into.ages.first <= age <= into.ages.last
+      and not into.ages.spans(age)
   }
 }
 
@@ -45,7 +45,7 @@ spec fn Basis.surely_covers(self, member: Member) -> Bool {
   transitions = @assumptions.transitions
   (any state in transitions.states { member.is_sound_in(state, @assumptions) })
     and every into in transitions.states {
-      every year in 0..=150 {
+      every year in 0..=spec_max_age {
         not (transitions.has_death(into, member.age + year) and @strands_spouse(member, into, year))
       }
     }
@@ -73,11 +73,9 @@ pub proof fn no_age_is_filled_in(basis: Basis, member: Member) {
   claim if basis.value(member) returns _ {
     any state in states {
       state.name.bytes == member.state
-        and state.ages.first <= member.age <= state.ages.last
+        and state.ages.spans(member.age)
         and if member.months != 0 and member.age == state.ages.last {
-          any next in states {
-            state.next == next.name and next.ages.first <= member.age + 1 <= next.ages.last
-          }
+          any next in states { state.next == next.name and next.ages.spans(member.age + 1) }
         }
     }
   }

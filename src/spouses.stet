@@ -4,7 +4,7 @@ import ./cash_flows { Yearly, add_scaled }
 import ./precise { Precise }
 import ./refusal { Refusal }
 import ./states { State, Transitions }
-import ./tables { Ages, Rate, Row, check_table, is_sound_table, max_age, rate_at }
+import ./tables { Ages, Rate, Row, check_table, is_sound_table, max_age, rate_at, spec_max_age }
 
 pub type Spouse =
   // It isn't known whom the member will leave, so the marriage table decides. Actuaries call this
@@ -49,7 +49,7 @@ spec fn LifeTable.is_sound(self) -> Bool {
 }
 
 spec fn Marriage.is_possible(self) -> Bool {
-  @ages.are_possible() and 0 <= @chance <= 1 and -150 <= @age_difference <= 150
+  @ages.are_possible() and 0 <= @chance <= 1 and -spec_max_age <= @age_difference <= spec_max_age
 }
 
 // Whether no age is repeated, and there's a row for each age at which a spouse may be left.
@@ -75,7 +75,7 @@ pub spec fn Spouses.covers(self, spouse: Spouse) -> Bool {
   match spouse {
     :assumed => not @marriages.is_empty()
     :nobody => true
-    :aged(age) => @life_table is some(life) and life.ages.first <= age <= life.ages.last
+    :aged(age) => @life_table is some(life) and life.ages.spans(age)
   }
 }
 
@@ -90,7 +90,7 @@ pub spec fn Spouses.can_leave(
 ) -> Bool {
   match spouse {
     :assumed => any marriage in @marriages {
-      marriage.ages.first <= member_age + year <= marriage.ages.last
+      marriage.ages.spans(member_age + year)
         and marriage.chance > 0
         and widowed_age == member_age + year + marriage.age_difference + 1
     }
@@ -102,7 +102,7 @@ pub spec fn Spouses.can_leave(
 }
 
 pub spec fn Spouses.has_one_marriage_at(self, age: Int) -> Bool {
-  @marriages.count(marriage => marriage.ages.first <= age <= marriage.ages.last) == 1
+  @marriages.count(marriage => marriage.ages.spans(age)) == 1
 }
 
 // A marriage table has each age at which a move can leave a spouse.
@@ -177,10 +177,10 @@ pub type SurvivorTable {
 
 // The most years that a spouse of this age can start alive, counting this one.
 spec fn LifeTable.years_left(self, age: Int) -> Int {
-  decreases max(150 - age, 0)
-  claim 1 <= result <= max(151 - age, 1)
+  decreases max(spec_max_age - age, 0)
+  claim 1 <= result <= max(spec_max_age + 1 - age, 1)
 
-  if 0 <= age < min(@ages.last, 150) and rate_at(@deaths, age) != 1 {
+  if 0 <= age < min(@ages.last, spec_max_age) and rate_at(@deaths, age) != 1 {
     1 + @years_left(age + 1)
   } else {
     1
@@ -188,7 +188,7 @@ spec fn LifeTable.years_left(self, age: Int) -> Int {
 }
 
 spec fn Marriage.leaves(self, survivor: Survivor, member_age: Int) -> Bool {
-  @ages.first <= member_age <= @ages.last
+  @ages.spans(member_age)
     and survivor.age == member_age + @age_difference + 1
     and survivor.chance.is_zero() == (@chance == 0)
 }
@@ -203,7 +203,7 @@ spec fn fits_marriages(assumed: Map<Int, Survivor>, marriages: [Marriage]) -> Bo
 }
 
 spec fn fits_life_table(alive: Map<Int, Yearly>, life: LifeTable) -> Bool {
-  (every age: Int { alive.has(age) == life.ages.has(age) })
+  (every age: Int { alive.has(age) == life.ages.spans(age) })
     and every age, yearly in alive { yearly.size == life.years_left(age) }
 }
 
@@ -284,7 +284,7 @@ pub fn SurvivorTable.after_death(
   source: ProofOnly<Spouses>,
 ) -> Survivor? {
   proved require @fits(source)
-  proved require source.covers(spouse) and 0 <= member_age and member_age + year <= 150
+  proved require source.covers(spouse) and 0 <= member_age and member_age + year <= spec_max_age
   proved require if spouse is :assumed { source.has_one_marriage_at(member_age + year) }
 
   claim every age: Int {

@@ -2,7 +2,10 @@
 
 import ./names { check_distinct }
 import ./refusal { Refusal }
-import ./tables { Ages, Rate, Row, check_table, is_complete, is_in_range, is_sound_table, max_age }
+import ./tables {
+  Ages, Rate, Row, check_table, is_complete, is_in_range, is_sound_table, max_age, one_in_units,
+  spec_max_age,
+}
 
 // Who's in a state, and so whose age its tables go by.
 pub type Life = member | spouse
@@ -44,7 +47,7 @@ pub data Destination {
 // The exact sum of every chance that's given for leaving a state at an age, in a Rate's units.
 pub spec fn Transitions.sum_of_chances(self, name: Str, age: Int) -> Int {
   @moves.sum(move => if move.from == name {
-    move.chances.sum(row => if row.ages.first <= age <= row.ages.last { row.rate.units } else { 0 })
+    move.chances.sum(row => if row.ages.spans(age) { row.rate.units } else { 0 })
   } else {
     0
   })
@@ -53,7 +56,7 @@ pub spec fn Transitions.sum_of_chances(self, name: Str, age: Int) -> Int {
 // Whether the chances of leaving each state are possible ones, at every age.
 pub spec fn Transitions.has_possible_chances(self) -> Bool {
   (every move in @moves { is_in_range(move.chances) }) and every state in @states {
-    every age in 0..=150 { @sum_of_chances(state.name, age) <= 1_000_000_000_000 }
+    every age in 0..=spec_max_age { @sum_of_chances(state.name, age) <= one_in_units }
   }
 }
 
@@ -79,9 +82,9 @@ spec fn Transitions.has_ending(self, state: State) -> Bool {
   if state.next is some(name) {
     @states.find_where(next => next.name == name) is some(at)
       and @states[at].life == state.life
-      and @states[at].ages.first <= state.ages.last + 1 <= @states[at].ages.last
+      and @states[at].ages.spans(state.ages.last + 1)
   } else {
-    @sum_of_chances(state.name, state.ages.last) == 1_000_000_000_000
+    @sum_of_chances(state.name, state.ages.last) == one_in_units
   }
 }
 
@@ -96,11 +99,7 @@ spec fn Transitions.lands(self, move: Move, from: State) -> Bool {
 // The age at which a spouse is widowed depends on the member, so it's checked when one is valued.
 spec fn Transitions.admits(self, name: Str, life: Life, age: Int) -> Bool {
   @states.find_where(state => state.name == name) is some(at)
-    and if @states[at].life == life {
-      @states[at].ages.first <= age <= @states[at].ages.last
-    } else {
-      life == :member
-    }
+    and if @states[at].life == life { @states[at].ages.spans(age) } else { life == :member }
 }
 
 // Whether a move goes from a declared state to somewhere else, with a sound table of chances.
@@ -136,10 +135,10 @@ pub spec fn Transitions.is_sound(self) -> Bool {
 // Whether a member who starts a year at this age can die in it by a move into this spouse's state.
 pub spec fn Transitions.has_death(self, into: State, age: Int) -> Bool {
   into.life == :spouse and any from in @states {
-    from.life == :member and from.ages.first <= age <= from.ages.last and any move in @moves {
+    from.life == :member and from.ages.spans(age) and any move in @moves {
       move.from == from.name
         and move.to == into.name
-        and move.chances.any(row => row.ages.first <= age <= row.ages.last and row.rate > 0)
+        and move.chances.any(row => row.ages.spans(age) and row.rate > 0)
     }
   }
 }
@@ -147,14 +146,14 @@ pub spec fn Transitions.has_death(self, into: State, age: Int) -> Bool {
 spec fn Move.leads(self, from: State, age: Int, to: State) -> Bool {
   @from == from.name
     and @to == to.name
-    and @chances.any(row => row.ages.first <= age <= row.ages.last and row.rate > 0)
+    and @chances.any(row => row.ages.spans(age) and row.rate > 0)
 }
 
 // Whether someone who starts a year at this age can start the next in `to`, by a move or by making
 // none.
 pub spec fn Transitions.can_reach(self, from: State, age: Int, to: State) -> Bool {
   (any move in @moves { move.leads(from, age, to) })
-    or (@sum_of_chances(from.name, age) < 1_000_000_000_000
+    or (@sum_of_chances(from.name, age) < one_in_units
       and if age == from.ages.last { from.next == to.name } else { from.name == to.name })
 }
 
@@ -197,10 +196,8 @@ pub fn Transitions.position(self, name: Str) -> Size fails Refusal {
 pub fn Transitions.chance_of_staying(self, name: Str, age: Int) -> Rate? {
   proved require every move in @moves { is_in_range(move.chances) }
 
-  claim (result is none) == (@sum_of_chances(name, age) > 1_000_000_000_000)
-  claim if result is some(chance) {
-    chance.units + @sum_of_chances(name, age) == 1_000_000_000_000
-  }
+  claim (result is none) == (@sum_of_chances(name, age) > one_in_units)
+  claim if result is some(chance) { chance.units + @sum_of_chances(name, age) == one_in_units }
 
   var left = Rate(1)
   for move in @moves {
@@ -218,14 +215,14 @@ pub fn Transitions.chance_of_staying(self, name: Str, age: Int) -> Rate? {
 // Returns the states that someone may be in a year later. A state that's reached in several ways is
 // listed for each.
 pub fn Transitions.destinations(self, state: State, age: Int) -> List<Destination> fails Refusal {
-  proved require @is_sound() and @states.has(state) and state.ages.has(age)
+  proved require @is_sound() and @states.has(state) and state.ages.spans(age)
 
   claim succeeds and every destination in result {
     to = destination.to
     to < @states.size
       and destination.chance > 0
       and if @states[to].life == state.life {
-        @states[to].ages.first <= age + 1 <= @states[to].ages.last
+        @states[to].ages.spans(age + 1)
       } else {
         @has_death(@states[to], age)
       }
@@ -238,7 +235,7 @@ pub fn Transitions.destinations(self, state: State, age: Int) -> List<Destinatio
   // Those who make no move are counted exactly once.
   claim succeeds
     and result.sum(each => if each.is_move { 0 } else { each.chance.units })
-      == 1_000_000_000_000 - @sum_of_chances(state.name, age)
+      == one_in_units - @sum_of_chances(state.name, age)
 
   var found = List<Destination>()
   for done, move in @moves {
@@ -306,7 +303,8 @@ fn Transitions.check_move(self, move: Move) fails Refusal {
 fn Transitions.check_chances(self, state: State) fails Refusal {
   proved require every move in @moves { is_in_range(move.chances) }
 
-  claim succeeds == every age in 0..=150 { @sum_of_chances(state.name, age) <= 1_000_000_000_000 }
+  claim succeeds
+    == every age in 0..=spec_max_age { @sum_of_chances(state.name, age) <= one_in_units }
 
   for age in 0..=max_age {
     if @chance_of_staying(state.name, age) is none {
@@ -335,7 +333,7 @@ fn Transitions.check_ending(self, state: State) fails Refusal {
 }
 
 pub fn State.check_age(self, age: Int) fails Refusal {
-  claim succeeds == (@ages.first <= age <= @ages.last)
+  claim succeeds == @ages.spans(age)
 
   if not @ages.has(age) {
     fail Refusal { reason: :missing_age, subject: @label(), age }
@@ -345,9 +343,9 @@ pub fn State.check_age(self, age: Int) fails Refusal {
 pub fn State.label(self) -> Text { names.label("state", @name) }
 
 fn Move.chance_at(self, age: Int) -> Rate {
-  proved require @chances.count(row => row.ages.first <= age <= row.ages.last) == 1
+  proved require @chances.count(row => row.ages.spans(age)) == 1
 
-  claim @chances.any(row => row.ages.first <= age <= row.ages.last and row.rate == result)
+  claim @chances.any(row => row.ages.spans(age) and row.rate == result)
 
   tables.rate_at(@chances, age) else panic("a checked move has every age of its state")
 }

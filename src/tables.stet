@@ -21,7 +21,13 @@ pub fn Ages.has(self, age: Int) -> Bool {
   @first <= age <= @last
 }
 
-pub spec fn Ages.are_possible(self) -> Bool { 0 <= @first <= @last <= 150 }
+// Specs and claims use these three in place of `Rate(1).units`, `max_age` and `Ages.has`. They're
+// copies on purpose, so that a slip in the code can't change what it's checked against.
+pub const one_in_units = 1_000_000_000_000
+pub const spec_max_age = 150
+pub spec fn Ages.spans(self, age: Int) -> Bool { @first <= age <= @last }
+
+pub spec fn Ages.are_possible(self) -> Bool { 0 <= @first <= @last <= spec_max_age }
 
 pub fn Ages.check(self, subject: Str) fails Refusal {
   claim succeeds == @are_possible()
@@ -31,24 +37,20 @@ pub fn Ages.check(self, subject: Str) fails Refusal {
 
 // Whether exactly one row gives each of these ages.
 pub spec fn is_complete(rows: [Row], ages: Ages) -> Bool {
-  every age in ages.first..=ages.last {
-    rows.count(row => row.ages.first <= age <= row.ages.last) == 1
-  }
+  every age in ages.first..=ages.last { rows.count(row => row.ages.spans(age)) == 1 }
 }
 
 // Whether each row has possible ages, and a rate that isn't negative.
 pub spec fn is_in_range(rows: [Row]) -> Bool {
   every row in rows {
-    0 <= row.ages.first <= row.ages.last <= 150 and row.rate >= 0
+    0 <= row.ages.first <= row.ages.last <= spec_max_age and row.rate >= 0
   }
 }
 
 // Whether a table is in range, repeats no age and has any ages that are needed.
 pub spec fn is_sound_table(rows: [Row], needed: Ages?) -> Bool {
   is_in_range(rows)
-    and (every age in 0..=150 {
-      rows.count(row => row.ages.first <= age <= row.ages.last) <= 1
-    })
+    and (every age in 0..=spec_max_age { rows.count(row => row.ages.spans(age)) <= 1 })
     and if needed is some(ages) { ages.are_possible() and is_complete(rows, ages) }
 }
 
@@ -77,11 +79,9 @@ pub fn check_table(rows: [Row], needed: Ages?, subject: Str) fails Refusal {
 
 // Returns none for an age that the table doesn't have.
 pub fn rate_at(rows: [Row], age: Int) -> Rate? {
-  claim (result is none) == not rows.any(row => row.ages.first <= age <= row.ages.last)
-  claim (result is none) == (rows.count(row => row.ages.first <= age <= row.ages.last) == 0)
-  claim if result is some(rate) {
-    rows.any(row => row.ages.first <= age <= row.ages.last and row.rate == rate)
-  }
+  claim (result is none) == not rows.any(row => row.ages.spans(age))
+  claim (result is none) == (rows.count(row => row.ages.spans(age)) == 0)
+  claim if result is some(rate) { rows.any(row => row.ages.spans(age) and row.rate == rate) }
 
   rows.first_where(row => row.ages.has(age))?.rate
 }
