@@ -38,7 +38,7 @@ pub spec fn Factors.fits(self, assumptions: Assumptions, life: Life, age: Int) -
     and every into, deaths in @deaths {
       every year in 0..deaths.size {
         if is_nonzero_in(deaths, year) {
-          life == :member and transitions.has_death(transitions.states[into], age + year)
+          life == :member and transitions.lists_death_at_age(transitions.states[into], age + year)
         }
       }
     }
@@ -48,7 +48,7 @@ pub spec fn Factors.fits(self, assumptions: Assumptions, life: Life, age: Int) -
 pub spec fn Factors.has_deaths_of(self, transitions: Transitions, from: State, age: Int) -> Bool {
   @deaths.size == transitions.states.size and every at, into in transitions.states {
     every year: Int {
-      is_nonzero_in(@deaths[at], year) == transitions.can_die(from, age, into, year)
+      is_nonzero_in(@deaths[at], year) == transitions.reaches_death_in_year(from, age, into, year)
     }
   }
 }
@@ -148,7 +148,12 @@ fn FactorTable.from_next_age(
       every year: Int {
         is_nonzero_in(factors.deaths[at], year) == any i in 0..done {
           if states[destinations[i].to].life == state.life {
-            assumptions.transitions.can_die(states[destinations[i].to], age + 1, into, year - 1)
+            assumptions.transitions.reaches_death_in_year(
+              states[destinations[i].to],
+              age + 1,
+              into,
+              year - 1,
+            )
           } else {
             destinations[i].to == at and year == 0
           }

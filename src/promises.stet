@@ -27,7 +27,7 @@ spec fn Basis.strands_spouse(self, member: Member, into: State, year: Int) -> Bo
 spec fn Basis.strands_nobody(self, member: Member, state: State) -> Bool {
   every into in @assumptions.transitions.states {
     every year: Int {
-      not (@assumptions.transitions.can_die(state, member.age, into, year)
+      not (@assumptions.transitions.reaches_death_in_year(state, member.age, into, year)
         and @strands_spouse(member, into, year))
     }
   }
@@ -46,7 +46,8 @@ spec fn Basis.surely_covers(self, member: Member) -> Bool {
   (any state in transitions.states { member.is_sound_in(state, @assumptions) })
     and every into in transitions.states {
       every year in 0..=spec_max_age {
-        not (transitions.has_death(into, member.age + year) and @strands_spouse(member, into, year))
+        not (transitions.lists_death_at_age(into, member.age + year)
+          and @strands_spouse(member, into, year))
       }
     }
 }

@@ -39,13 +39,13 @@ pub data Spouses {
 const life_table_label = "the spouses' life table"
 const marriages_label = "the marriage table"
 
-spec fn are_sound_chances(rows: [Row], needed: Ages?) -> Bool {
+spec fn is_sound_chance_table(rows: [Row], needed: Ages?) -> Bool {
   is_sound_table(rows, needed) and every row in rows { 0 <= row.rate <= 1 }
 }
 
 // Whether each of its ages has one possible chance, and it leaves nobody alive.
 spec fn LifeTable.is_sound(self) -> Bool {
-  are_sound_chances(@deaths, @ages) and rate_at(@deaths, @ages.last) == 1
+  is_sound_chance_table(@deaths, @ages) and rate_at(@deaths, @ages.last) == 1
 }
 
 spec fn Marriage.is_possible(self) -> Bool {
@@ -56,7 +56,7 @@ spec fn Marriage.is_possible(self) -> Bool {
 spec fn has_each_age_once(marriages: [Marriage], transitions: Transitions) -> Bool {
   chances = marriages.map(marriage => Row { ages: marriage.ages, rate: marriage.chance })
   is_sound_table(chances, none) and every state in transitions.states {
-    if transitions.may_leave_spouse(state) { is_sound_table(chances, state.ages) }
+    if transitions.has_move_to_spouse(state) { is_sound_table(chances, state.ages) }
   }
 }
 
@@ -114,7 +114,7 @@ pub proof fn marriages_have_each_death(
 ) {
   require spouses.is_sound(transitions)
     and transitions.states.has(into)
-    and transitions.has_death(into, age)
+    and transitions.lists_death_at_age(into, age)
 
   claim spouses.marriages.is_empty() or spouses.has_one_marriage_at(age)
 }
@@ -124,7 +124,7 @@ pub fn Spouses.check(self, transitions: Transitions) fails Refusal {
   claim never fails Refusal { reason: :over_one, .. }
 
   if @life_table is some(life) {
-    check_chances(life.deaths, life.ages, life_table_label)
+    check_chance_table(life.deaths, life.ages, life_table_label)
     if rate_at(life.deaths, life.ages.last) != 1 {
       fail Refusal { reason: :open_ended, subject: life_table_label, age: life.ages.last }
     }
@@ -148,15 +148,17 @@ fn check_marriages(marriages: [Marriage], transitions: Transitions) fails Refusa
 
   chances = marriages.map(marriage => Row { ages: marriage.ages, rate: marriage.chance })
   for state in transitions.states {
-    if transitions.may_leave_spouse(state) { check_chances(chances, state.ages, marriages_label) }
+    if transitions.has_move_to_spouse(state) {
+      check_chance_table(chances, state.ages, marriages_label)
+    }
   }
 
   // The table is compiled even if no state needs it.
-  check_chances(chances, needed: none, marriages_label)
+  check_chance_table(chances, needed: none, marriages_label)
 }
 
-fn check_chances(rows: [Row], needed: Ages?, subject: Str) fails Refusal {
-  claim succeeds == are_sound_chances(rows, needed)
+fn check_chance_table(rows: [Row], needed: Ages?, subject: Str) fails Refusal {
+  claim succeeds == is_sound_chance_table(rows, needed)
   claim never fails Refusal { reason: :over_one, .. }
 
   check_table(rows, needed, subject)

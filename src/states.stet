@@ -132,8 +132,9 @@ pub spec fn Transitions.is_sound(self) -> Bool {
     and @loses_nobody()
 }
 
-// Whether a member who starts a year at this age can die in it by a move into this spouse's state.
-pub spec fn Transitions.has_death(self, into: State, age: Int) -> Bool {
+// Whether some member's state has a chance of a move into this spouse's state at this age. It
+// doesn't ask who could be in that state by then.
+pub spec fn Transitions.lists_death_at_age(self, into: State, age: Int) -> Bool {
   into.life == :spouse and any from in @states {
     from.life == :member and from.ages.spans(age) and any move in @moves {
       move.from == from.name
@@ -157,9 +158,15 @@ pub spec fn Transitions.can_reach(self, from: State, age: Int, to: State) -> Boo
       and if age == from.ages.last { from.next == to.name } else { from.name == to.name })
 }
 
-// Whether someone who's in a state at this age can die during the given year from now, by a move
-// into this spouse's state.
-pub spec fn Transitions.can_die(self, from: State, age: Int, into: State, year: Int) -> Bool {
+// Whether someone who's in `from` at this age has a way through the states that ends, during the
+// given year from now, in a move into this spouse's state.
+pub spec fn Transitions.reaches_death_in_year(
+  self,
+  from: State,
+  age: Int,
+  into: State,
+  year: Int,
+) -> Bool {
   decreases max(year, 0)
 
   if year <= 0 {
@@ -168,7 +175,7 @@ pub spec fn Transitions.can_die(self, from: State, age: Int, into: State, year: 
     any next in @states {
       next.life == from.life
         and @can_reach(from, age, next)
-        and @can_die(next, age + 1, into, year - 1)
+        and @reaches_death_in_year(next, age + 1, into, year - 1)
     }
   }
 }
@@ -181,7 +188,7 @@ pub fn Transitions.check(self) fails Refusal {
   prove @has_distinct_names()
   for state in @states { state.ages.check(state.label()) }
   for move in @moves { @check_move(move) }
-  for state in @states { @check_chances(state) }
+  for state in @states { @check_sum_of_chances(state) }
   for state in @states { @check_ending(state) }
 }
 
@@ -224,7 +231,7 @@ pub fn Transitions.destinations(self, state: State, age: Int) -> List<Destinatio
       and if @states[to].life == state.life {
         @states[to].ages.spans(age + 1)
       } else {
-        @has_death(@states[to], age)
+        @lists_death_at_age(@states[to], age)
       }
   }
 
@@ -257,8 +264,8 @@ pub fn Transitions.destinations(self, state: State, age: Int) -> List<Destinatio
   found
 }
 
-// Whether this is a member's state that has a move to a spouse's.
-pub fn Transitions.may_leave_spouse(self, state: State) -> Bool {
+// Whether this is a member's state that has a move to a spouse's, even one that has no chance.
+pub fn Transitions.has_move_to_spouse(self, state: State) -> Bool {
   claim result
     == (state.life == :member and any move in @moves {
       any to in @states {
@@ -300,7 +307,7 @@ fn Transitions.check_move(self, move: Move) fails Refusal {
 }
 
 // This covers the ages outside the state's own too, since a table that's wrong there is suspect.
-fn Transitions.check_chances(self, state: State) fails Refusal {
+fn Transitions.check_sum_of_chances(self, state: State) fails Refusal {
   proved require every move in @moves { is_in_range(move.chances) }
 
   claim succeeds
