@@ -91,10 +91,8 @@ static bool read_cells(const Reader *reader, char **cells, int count) {
   int found = 0;
   while (rest && found < count) cells[found++] = strsep(&rest, ",");
   if (found == count && !rest) return true;
-
-  char problem[32];
-  snprintf(problem, sizeof problem, "expected %d cells", count);
-  return complain(reader, problem);
+  fprintf(stderr, "%s:%ld: expected %d cells\n", reader->path, reader->number, count);
+  return false;
 }
 
 #endif
