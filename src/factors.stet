@@ -7,11 +7,9 @@ import ./refusal { Refusal }
 import ./states { Destination, Life, State, Transitions }
 import ./tables { is_sound_table, max_age, rate_at }
 
-// The part of a yearly share that counts as due at the year's start, or the part at its end.
-// `payment` is a position in `Factors.payments`.
-pub data SharePart { payment: Size, share: Precise }
-
-data SplitShares { start: List<SharePart> = [], end: List<SharePart> = [] }
+// The part of a yearly share that counts as due at the year's end. `payment` is a position in
+// `Factors.payments`.
+pub data EndPart { payment: Size, share: Precise }
 
 // What's expected for someone who's in one state, at one age.
 pub data Factors {
@@ -22,7 +20,7 @@ pub data Factors {
   deaths: List<Yearly>,
   // The end parts of this state's shares at this age. They go to those who stay for this year, and
   // to those who arrived by a move during the year before.
-  end_parts: List<SharePart>,
+  end_parts: List<EndPart>,
 }
 
 // The factors for every age of every state, by the state's position and the age.
@@ -132,13 +130,7 @@ fn FactorTable.from_next_age(
   claim succeeds and result.has_deaths_of(assumptions.transitions, state, age)
 
   states = assumptions.transitions.states
-  parts = split_shares(payments, state, age)
-  var factors = Factors {
-    payments: due_at_start(parts.start, payments.size),
-    deaths: List.filled(states.size, Yearly()),
-    end_parts: parts.end,
-  }
-
+  var factors = Factors.before_moves(payments, state, age, states.size)
   destinations = assumptions.transitions.destinations(state, age)
   for done, Destination { to, chance, is_move } in destinations {
     invariant factors.fits(assumptions, state.life, age)
@@ -163,7 +155,7 @@ fn FactorTable.from_next_age(
 
     if states[to].life == state.life {
       later = @at(to, age + 1)
-      due = if is_move { later.end_parts } else { parts.end }
+      due = if is_move { later.end_parts } else { factors.end_parts }
       factors.add_end_parts(due, Precise.of_rate(chance), year: 0)
       factors.add_later(later, Precise.of_rate(chance), delay: 1)
     } else {
@@ -200,7 +192,7 @@ pub fn Factors.add_later(edit self, later: Factors, chance: Precise, delay: Size
 }
 
 // Adds what's due at the end of a year to someone who, with this chance, is then in a state.
-pub fn Factors.add_end_parts(edit self, parts: [SharePart], chance: Precise, year: Size) {
+pub fn Factors.add_end_parts(edit self, parts: [EndPart], chance: Precise, year: Size) {
   proved require every part in parts { part.payment < @payments.size }
 
   claim @payments.size == old @payments.size
@@ -222,58 +214,60 @@ spec fn has_end_part(payment: Payment, state: State, age: Int) -> Bool {
   is_paid(payment, state, age) and (payment.instalments > 1 or payment.timing == :in_arrears)
 }
 
-// Splits a state's shares at one age, and leaves out the parts that are zero.
-fn split_shares(payments: [Payment], state: State, age: Int) -> SplitShares {
+// Begins a state's factors at one age with its own shares. A start part is certain to be paid, so
+// it goes straight into `payments`. An end part is kept aside, since the moves decide who gets it.
+fn Factors.before_moves(payments: [Payment], state: State, age: Int, state_count: Size) -> Factors {
   proved require state.ages.spans(age)
-  proved require every payment in payments {
-    0 <= payment.instalments <= 12
-      and if payment.state == state.name { is_sound_table(payment.shares, state.ages) }
-  }
+  proved require every payment in payments { can_split(payment, state) }
+
+  claim result.payments.size == payments.size
+  claim every part in result.end_parts { part.payment < payments.size }
+  claim result.deaths.size == state_count and every deaths in result.deaths { deaths.is_empty() }
 
   // No part is left out, made up or there twice.
-  claim every part in result.start + result.end { part.payment < payments.size }
   claim every at, payment in payments {
-    result.start.count(part => part.payment == at) == Int(has_start_part(payment, state, age))
-      and result.end.count(part => part.payment == at) == Int(has_end_part(payment, state, age))
+    result.payments[at].start.size == Int(has_start_part(payment, state, age))
+      and result.payments[at].end.is_empty()
+      and result.end_parts.count(part => part.payment == at)
+        == Int(has_end_part(payment, state, age))
   }
 
-  var parts = SplitShares {}
+  var flows = List.filled(payments.size, CashFlow {}), end_parts = List<EndPart>()
   for at, payment in payments {
     invariant every other, each in payments {
-      parts.start.count(part => part.payment == other)
-          == Int(other < at and has_start_part(each, state, age))
-        and parts.end.count(part => part.payment == other)
-          == Int(other < at and has_end_part(each, state, age))
+      end_parts.count(part => part.payment == other)
+        == Int(other < at and has_end_part(each, state, age))
     }
 
-    share = yearly_share(payment, state, age) else continue
-    Weights { start, end, denominator } = payment.weights()
-    if start > 0 {
-      parts.start.push(SharePart {
-        payment: at,
-        share: share.times(Precise.ratio(start, denominator)),
-      })
-    }
-
-    if end > 0 {
-      parts.end.push(SharePart { payment: at, share: share.times(Precise.ratio(end, denominator)) })
-    }
+    SplitShare { start, end } = split_share(payment, state, age)
+    if start is some(share) { flows[at].start = [share] }
+    if end is some(share) { end_parts.push(EndPart { payment: at, share }) }
   }
 
-  parts
+  Factors { payments: flows, deaths: List.filled(state_count, Yearly()), end_parts }
 }
 
-// What's paid to someone who starts a year in the state, before it's known where they end it.
-fn due_at_start(parts: [SharePart], payment_count: Size) -> List<CashFlow> {
-  proved require every part in parts { part.payment < payment_count }
+spec fn can_split(payment: Payment, state: State) -> Bool {
+  0 <= payment.instalments <= 12
+    and if payment.state == state.name { is_sound_table(payment.shares, state.ages) }
+}
 
-  claim result.size == payment_count and every at, flow in result {
-    flow.start.size == Int(parts.any(part => part.payment == at)) and flow.end.is_empty()
+// The parts of a yearly share that count as due at the year's start and at its end. A part that
+// would be zero is none.
+data SplitShare { start: Precise? = none, end: Precise? = none }
+
+fn split_share(payment: Payment, state: State, age: Int) -> SplitShare {
+  proved require state.ages.spans(age) and can_split(payment, state)
+
+  claim (result.start is not none) == has_start_part(payment, state, age)
+  claim (result.end is not none) == has_end_part(payment, state, age)
+
+  share = yearly_share(payment, state, age) else return SplitShare {}
+  Weights { start, end, denominator } = payment.weights()
+  SplitShare {
+    start: if start > 0 { share.times(Precise.ratio(start, denominator)) } else { none },
+    end: if end > 0 { share.times(Precise.ratio(end, denominator)) } else { none },
   }
-
-  var flows = List.filled(payment_count, CashFlow {})
-  for part in parts { flows[part.payment].start = [part.share] }
-  flows
 }
 
 fn yearly_share(payment: Payment, state: State, age: Int) -> Precise? {

@@ -70,6 +70,9 @@ pub fn check_table(rows: [Row], needed: Ages?, subject: Str) fails Refusal {
 
   for age in 0..=max_age {
     entries = rows.count(row => row.ages.has(age))
+
+    // Without this step, the proof needs a long search.
+    prove entries == rows.count(row => row.ages.spans(age))
     if entries > 1 { fail Refusal { reason: :repeated_age, subject, age } }
     if entries == 0 and needed is some(ages) and ages.has(age) {
       fail Refusal { reason: :missing_age, subject, age }
