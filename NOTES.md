@@ -42,8 +42,7 @@ None.
 - Two moves between the same states are two causes, and their chances add up. The very same move or
   payment, given twice, counts twice.
 - Names are compared exactly.
-- A known spouse dies independently of the member, and is neither divorced nor replaced. In C, a spouse's
-  `aged` is ignored unless their `kind` is `aged` too.
+- A known spouse dies independently of the member, and is neither divorced nor replaced.
 - A figure that doesn't fit in 64 bits of centimes is refused, and one within 100 francs of that may be.
   From ten billion francs on, figures are good to about 15 digits.
 - The sample batch job reads plain comma-separated lines, with no quoting. It names each refused member,

@@ -67,19 +67,29 @@ Start from [hosts/c/example.c](hosts/c/example.c), a whole caller in 40 lines.
 | `pensions_read_rate(text)`, `pensions_read_francs(text)` | The exact decimal, or none |
 
 Free a basis, valuation, refusal or message with its `pensions_drop_…` function. Rates are integers
-with 12 decimal places, and money is in centimes. Names in the assumptions have to be UTF-8, and each
-`kind`, `life` or `timing` one of its constants. Breaking that aborts the process, unless the call is
-inside `pensions_TRY`.
+with 12 decimal places, and money is in centimes.
+
+### Mistakes to avoid in C
+
+- **`.interest = 0.02` is zero,** since C cuts it to an integer. Write `2 * PERCENT`, or use
+  `pensions_read_rate`, and do the same for every chance and share. `-Wconversion` warns of this mistake, but
+  `-Wall -Wextra` doesn't.
+- **A spouse's age is ignored without its `kind`.** Write `.spouse = {.kind = pensions_Spouse_aged, .aged = 40}`.
+  If you leave out the `kind`, or the whole `spouse`, the spouse is `assumed`.
+- **A state is the member's unless it's marked as a spouse's,** with `.life = pensions_Life_spouse`. If the
+  mark is forgotten, the assumptions may still be accepted. A move into that state is then not a death, and
+  the member is paid there by their own age, even if their spouse is `nobody`. Without the mark on "widowed
+  early", the sample gives Chiara, who has no spouse, a spouse's pension worth 34,471.99.
+- **A malformed name or constant aborts the process,** unless the call is inside `pensions_TRY`. Names in the
+  assumptions have to be UTF-8, and each `kind`, `life` or `timing` has to be one of its constants.
+- **A call that stops inside `pensions_TRY` frees a basis that was compiled on the same heap.** Later calls with
+  that heap give `pensions_HEAP_LOST`. To keep the basis, value members with a separate heap, or with NULL.
 
 ### Assumptions
 
 - A **state** has a name and a range of whole ages, within 0 to 150. It's either a member's or a
   spouse's, and its tables go by that person's age. At its last age everyone has to leave, or else it
   names a `next` state for the rest, as "working" names "retired".
-- **A state is the member's unless it's marked as a spouse's,** with `.life = pensions_Life_spouse`. If the
-  mark is forgotten, the assumptions may still be accepted. A move into that state is then not a death, and
-  the member is paid there by their own age, even if their spouse is `nobody`. Without the mark on "widowed
-  early", the sample gives Chiara, who has no spouse, a spouse's pension worth 34,471.99.
 - A **move** gives the yearly chance of going from one state to another, or out of the fund. Whoever
   makes no move stays. A move during one year decides the state at its end, and at the next one's start.
 - A **benefit** is a list of payments. Each is due in one state, as a yearly share of one of the
@@ -97,8 +107,6 @@ A move from a member's state to a spouse's is the member's death. The member's `
 | `aged` | A spouse of that age today, who may die first | `spouses.life_table` |
 | `assumed` | The chance of a spouse, and their age, go by the member's age at death | `spouses.marriages` |
 | `nobody` | Nothing is paid in a spouse's state | |
-
-A `spouse` that a C initializer leaves out is `assumed`.
 
 Someone who's already widowed is valued as a member in a spouse's state, with their own age and the
 amounts of the member who died.

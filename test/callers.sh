@@ -27,6 +27,19 @@ threads_share_a_basis() {
 }
 check threads_share_a_basis
 
+a_rate_written_as_a_float_is_zero() {
+  run_example 's/.interest = .*/.interest = 0.02,/'
+  expect_centimes 175000
+}
+check a_rate_written_as_a_float_is_zero
+
+a_call_that_stops_frees_a_basis_on_its_heap() {
+  build "$root/test/support/heap_test.c"
+  run heap_test
+  expect_ending 0 ""
+}
+check a_call_that_stops_frees_a_basis_on_its_heap
+
 a_spouses_age_is_ignored_without_its_kind() {
   spouse=".spouse.kind = pensions_Spouse_nobody"
   run_example "s/$spouse/.spouse = {.aged = 40}/"
