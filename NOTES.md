@@ -43,10 +43,8 @@ None.
   payment, given twice, counts twice.
 - Names are compared exactly.
 - A known spouse dies independently of the member, and is neither divorced nor replaced.
-- A figure that doesn't fit in 64 bits of centimes is refused, and one within 100 francs of that may be.
-  From ten billion francs on, figures are good to about 15 digits.
-- The sample batch job reads plain comma-separated lines, with no quoting. It names each refused member,
-  values the rest and exits with 1. It exits with 2 if it can't run at all, or a read or a write fails.
+- From ten billion francs on, figures are good to about 15 digits. One that doesn't fit in 64 bits of
+  centimes is always refused.
 - If the members' last line has no line end, the batch job still prints the members before it. If it
   stops at such a line, or at a bad row of the tables, and that file has changed, it reports both.
 - The batch job refuses a line with a zero byte in it, and an option that's unknown or given twice.

@@ -1,18 +1,28 @@
 # pensions
 
-A library for C programs that values promised pensions. It compiles life tables and benefit
-definitions into yearly factors once. For each member it then returns the expected payments by year
-and their value today, split by benefit, including what's paid to a surviving spouse. It reads and
-writes no files.
+This is a library for C programs that works out what a fund's promised pensions are worth today.
 
-## Build it and try it
+An actuary describes a pension plan as *assumptions*. They name the *states* that a person can be in, such as
+working, disabled, retired or widowed. They give the yearly chance of each *move* from one state to another,
+the *benefits* that are paid in each state, and the rate of interest.
 
-    stet release pensions.stet --lib c -o out
-    cc -O2 -iquote out hosts/c/batch.c out/libpensions.a -pthread -o out/batch
-    out/batch sample/tables.csv sample/members.csv
+The library checks the assumptions and compiles them once, into a *basis*. For each member of the fund, it
+then returns the expected payments by year and their value today. Both are split by benefit, and include
+what's paid to a surviving spouse. If the assumptions or a member can't be used, it returns a *refusal* that
+says why. The library itself reads and writes no files.
 
-That prints the values of a made-up fund. After the two files, add `--years` for the payments in each
-year, `--monthly` to pay all of its pensions monthly in advance, or both in either order.
+## Run the batch job
+
+The batch job is a C program that uses the library to value a file of members under a made-up plan. You need
+`stet` and a C compiler. Run these commands in this folder:
+
+```sh
+stet release pensions.stet --lib c -o out
+cc -O2 -iquote out hosts/c/batch.c out/libpensions.a -pthread -o out/batch
+out/batch sample/tables.csv sample/members.csv
+```
+
+The job prints what each member's benefits are worth today, in francs:
 
     member,old age,disability,spouse,total
     Anna,214422.96,24017.75,49984.27,288424.98
@@ -21,25 +31,77 @@ year, `--monthly` to pay all of its pensions monthly in advance, or both in eith
     Didier,509489.36,0.00,119268.79,628758.15
     Erika,0.00,0.00,179366.72,179366.72
 
-A member's age may be written in years and months, as `52+7` or `52+07`. A spouse's age is whole.
+After the two files, you can add either or both of these options, in any order:
+
+- `--years` prints each year's expected payments instead, with a `year` column in which year 0 starts today.
+- `--monthly` pays all of the plan's pensions monthly in advance, and not yearly in advance.
 
 Under those tables, 100,000 working members take about a second on one core, and half as long again
-with `--monthly`. A member with months takes about twice as long as one without.
+with `--monthly`. A member whose age has months takes about twice as long as one without.
 
-### Its files
+### The two files
 
-Each member has a `pension` and a `salary`, and the sample's states pay from them like this:
+Both files have plain comma-separated lines, with no quoting and no byte order mark. Each has to begin with
+exactly the header that's shown here. Empty lines are skipped.
 
-| State | Whose | Pays each year |
+The first file holds the tables of chances:
+
+    table,first age,last age,chance
+    death,18,29,0.0004
+
+| Column | What it holds |
+|-|-|
+| `table` | The name of one of the four tables below |
+| `first age`, `last age` | The whole ages that the row is for, including both |
+| `chance` | The yearly chance at each of those ages, as a decimal with up to 12 places |
+
+| Table | The chance that it gives | The ages that it needs, once each |
 |-|-|-|
-| working | The member's | Nothing |
-| disabled | The member's | 40% of the salary |
-| retired | The member's | 100% of the pension |
-| widowed early | A spouse's, after a death while working or disabled | 24% of the salary |
-| widowed | A spouse's, after a death in retirement | 60% of the pension |
+| `death` | A working or retired member dies | 18 to 110, with a chance of 1 at 110 |
+| `disabled death` | A disabled member dies | 18 to 64 |
+| `disablement` | A working member becomes disabled | 18 to 64, with a chance of 0 at 64 |
+| `spouse death` | A spouse dies, whether or not they're widowed | 15 to 110, with a chance of 1 at 110 |
+
+The second file holds the members:
+
+    member,state,age,spouse,pension,salary
+    Beat,working,52,49,41500.50,98000
+
+| Column | What it holds |
+|-|-|
+| `member` | A name or number, which is copied to the output |
+| `state` | The member's state today, which is one of the five below |
+| `age` | Their age today, in whole years, or in years and months as `52+7` or `52+07` |
+| `spouse` | Their spouse's whole age, or `nobody`, or `assumed` if it isn't known whether they'll leave one |
+| `pension`, `salary` | Yearly amounts in francs, with up to two decimal places |
+
+The plan's states pay from those two amounts like this, and the working and the disabled retire at 65:
+
+| State | Ages | Whose it is | What it pays each year |
+|-|-|-|-|
+| `working` | 18 to 64 | The member's | Nothing |
+| `disabled` | 18 to 64 | The member's | 40% of the salary |
+| `retired` | 58 to 110 | The member's | 100% of the pension |
+| `widowed early` | 15 to 110 | A spouse's, after a death while working or disabled | 24% of the salary |
+| `widowed` | 15 to 110 | A spouse's, after a death in retirement | 60% of the pension |
 
 So someone who's "widowed early" with a pension and no salary is worth 0.00, and the library lists no years
 for them. Under `--years`, the job gives such a member one line of zeros, for year 0.
+
+### Exit codes
+
+| Code | What it means |
+|-|-|
+| 0 | Every member was valued. |
+| 1 | At least one member's line was refused, and all the others were valued. |
+| 2 | The job couldn't run or finish. An argument, a header or the tables were bad, a file was cut short or changed, or a read or a write failed. |
+
+The job explains each problem on standard error. It names a refused member, or gives their line's number, and
+prints no row for them.
+
+**Use no output after an exit with 2.** It may lack members, or have figures from a mix of two files.
+
+### Files that are cut short or changed
 
 In both files, every line has to end in LF or CR LF. A last line that doesn't is never used: the job names
 the file and line, says that it may be cut short, and exits with 2. **A cut just after a line end can't be
@@ -52,19 +114,73 @@ records times too coarsely or too late. A pipe isn't checked for changes, and a 
 written when it was opened is only noticed if the writing goes on. To replace a file safely, write a new
 one and rename it over the old. A job that has the old one open reads it to its end.
 
-**Use no output after an exit with 2.** It may lack members, or have figures from a mix of two files.
+## Call the library from C
 
-## Call it
+This program is [hosts/c/example.c](hosts/c/example.c). It compiles a plan with one state, and values one
+member. Its macros, such as `LIST` and `PERCENT`, come from [hosts/c/literals.h](hosts/c/literals.h).
 
-Start from [hosts/c/example.c](hosts/c/example.c), a whole caller in 40 lines.
-[hosts/c/batch.c](hosts/c/batch.c) has a fuller plan, and out/pensions.h documents the fields.
+```c
+// The smallest caller: a pension of 1,000 francs a year, under a life table with three ages.
+#include <stdio.h>
 
-| Function | Returns |
+#include "literals.h"
+
+static int refuse(pensions_Refusal *refusal) {
+  pensions_Text why = pensions_explain(refusal);
+  fprintf(stderr, "%.*s\n", (int)why.size, why.data);
+  pensions_drop_Text(&why);
+  pensions_drop_Refusal(refusal);
+  return 1;
+}
+
+int main(void) {
+  pensions_Assumptions plan = {
+    .interest = 2 * PERCENT,
+    .transitions.states = LIST(State, {.name = TEXT("retired"), .ages = {65, 67}}),
+    .transitions.moves = LIST(Move,
+      {.from = TEXT("retired"), .chances = LIST(Row, {{65, 66}, 50 * PERCENT}, {{67, 67}, 100 * PERCENT})}),
+    .amounts = LIST(Text, TEXT("pension")),
+    .benefits = LIST(Benefit, {.name = TEXT("old age"), .payments = LIST(Payment,
+      {.state = TEXT("retired"), .amount = TEXT("pension"), .shares = LIST(Row, {{65, 67}, 100 * PERCENT})})}),
+  };
+  pensions_BasisOrRefusal basis = pensions_compile(&plan);
+  if (basis.kind == pensions_BasisOrRefusal_failed) return refuse(&basis.failed);
+
+  pensions_Member member = {
+    .state = BYTES("retired"),
+    .age = 65,
+    .spouse.kind = pensions_Spouse_nobody,
+    .amounts = LIST(Decimal2, 1000 * FRANCS),
+  };
+  pensions_ValuationOrRefusal valuation = pensions_Basis_value(&basis.ok, &member);
+  pensions_drop_Basis(&basis.ok);
+  if (valuation.kind == pensions_ValuationOrRefusal_failed) return refuse(&valuation.failed);
+
+  printf("%lld centimes\n", (long long)valuation.ok.total);  // 173049 centimes
+  pensions_drop_Valuation(&valuation.ok);
+}
+```
+
+These commands build it and run it, and it prints `173049 centimes`:
+
+```sh
+stet release pensions.stet --lib c -o out
+cc -O2 -iquote out hosts/c/example.c out/libpensions.a -pthread -o out/example
+out/example
+```
+
+[hosts/c/batch.c](hosts/c/batch.c) begins with a fuller plan, and reads its files with
+[hosts/c/reader.h](hosts/c/reader.h). The header out/pensions.h documents every field, and these functions:
+
+| Function | What it returns |
 |-|-|
 | `pensions_compile(&assumptions)` | A basis, which threads may share, or a refusal |
 | `pensions_Basis_value(&basis, &member)` | A valuation, or a refusal |
 | `pensions_explain(&refusal)` | A message, such as `state "retired" has no entry at age 57` |
 | `pensions_read_rate(text)`, `pensions_read_francs(text)` | The exact decimal, or none |
+
+A valuation has the `total` value and the `payments` of each year. Its `benefits` give the `value` and the
+`payments` of each benefit, in the assumptions' order.
 
 Free a basis, valuation, refusal or message with its `pensions_drop_…` function. Rates are integers
 with 12 decimal places, and money is in centimes.
@@ -84,6 +200,8 @@ with 12 decimal places, and money is in centimes.
   assumptions have to be UTF-8, and each `kind`, `life` or `timing` has to be one of its constants.
 - **A call that stops inside `pensions_TRY` frees a basis that was compiled on the same heap.** Later calls with
   that heap give `pensions_HEAP_LOST`. To keep the basis, value members with a separate heap, or with NULL.
+
+## How a member is valued
 
 ### Assumptions
 
@@ -194,8 +312,8 @@ The proofs say what's accepted and that the figures add up. That the figures are
 tested.
 
 - **No table or member makes the library panic.** That leaves out running out of memory, and the names
-  and constants under "Call it", which are checked on every call from C. It takes `stet release` to
-  prove this rule.
+  and constants under "Mistakes to avoid in C", which are checked on every call from C. It takes
+  `stet release` to prove this rule.
 - **Assumptions are accepted exactly when all of this holds:**
   - Every age is within 0 to 150, and no range is backwards. No table repeats an age or has a negative
     rate, even a marriage table that no move uses.
@@ -234,16 +352,23 @@ tested.
 
 ## What's only tested
 
-- The figures themselves, including when a spouse is paid, how months are weighted, their rounding and
-  the number of years listed. They're worked out in pairs of 64-bit floats. Tests compare them with
-  cases worked by hand, and with a model that follows each household year by year in exact fractions.
-  Its plans are drawn, with one to nine states at ages from 0 to 150. Some figures are put on half a
-  centime, and just short of it.
-- That a change of state never loses or doubles an instalment, and that a plan that's all yearly in
-  advance has each year's payment whole at its start.
-- That `too_large` is only given for figures that don't fit in 64 bits of centimes, or come within 100
-  francs of that, or in the corner that "Rounding" describes.
-- That a refusal's reason, subject and age name a fault that the input really has. Tests spoil each part
-  of a plan or a member, and compare the answer with their own list of its faults.
-- What `read_rate`, `read_francs` and `explain` return.
-- The C callers, and sharing a basis among threads.
+- The figures themselves are only tested. That includes when a spouse is paid, how months are weighted, the
+  rounding and the number of years listed. The library works them out in pairs of 64-bit floats. Tests compare
+  them with cases worked by hand, and with a model that follows each household year by year in exact
+  fractions. Its plans are drawn at random, with one to nine states at ages from 0 to 150. Some figures are
+  put on half a centime, and just short of it.
+- Tests check that a change of state never loses or doubles an instalment, and that a plan that's all yearly
+  in advance has each year's payment whole at its start.
+- Tests check that `too_large` is only given for figures that don't fit in 64 bits of centimes, or come within
+  100 francs of that, or in the corner that "Rounding" describes.
+- Tests check that a refusal's reason, subject and age name a fault that the input really has. They spoil each
+  part of a plan or a member, and compare the answer with their own list of its faults.
+- What `read_rate`, `read_francs` and `explain` return is only tested.
+- The batch job, the C example and sharing a basis among threads are only tested, by the scripts in test/.
+
+These commands run the proofs, and then all of the tests:
+
+```sh
+stet prove --thorough
+stet test --thorough --scripts
+```

@@ -20,6 +20,11 @@ the_example_values_its_member() {
 }
 check the_example_values_its_member
 
+the_readme_shows_that_example() {
+  awk '/^```/ { is_c = $0 == "```c"; next } is_c' "$root/README.md" | diff "$root/hosts/c/example.c" -
+}
+check the_readme_shows_that_example
+
 threads_share_a_basis() {
   build "$root/test/support/threads_test.c"
   run threads_test
