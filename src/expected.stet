@@ -71,6 +71,8 @@ fn Basis.with_survivor(self, own: Factors, member: Member, from: ProofOnly<State
       )
       survivor =
         @survivors.after_death(member.spouse, member.age, year, proof_only(source)) else continue
+
+      // A refusal here is for a spouse whom the tables really can leave.
       prove source.can_leave(member.spouse, member.age, year, survivor.age)
       state.check_age(survivor.age)
       widowed = @factors.at(position, survivor.age)
